@@ -1,0 +1,19 @@
+// What a host writes to describe its registers.
+
+// How a field responds to the guest.
+pub table Access | is_readable: Bool | is_settable_by_host: Bool {
+  read_write     | true              | true
+  read_only      | true              | true   // The host's own status, which it may change.
+  constant       | true              | false  // It always holds its reset value.
+  hidden         | false             | true   // The host's private state, which reads as zero.
+}
+
+// A run of bits in a register. Bit 0 is the lowest bit of the register's first byte.
+pub data Field { name: Text, bit: Int, width: Int = 1, access: Access, reset: u64 = 0 }
+
+// A little-endian register of `size` bytes. Bits that aren't in a field read as zero, and ignore
+// writes.
+pub data Register { name: Text, address: u64, size: Int, fields: List<Field> }
+
+// The name by which a field is known outside its register.
+pub fn path_of(register: Str, field: Str) -> Text { "{register}.{field}" }

@@ -1,0 +1,80 @@
+// Checks a host's descriptions, and compiles them into words.
+import ./description { Field, Register, path_of }
+import ./word { Slot, Span, Word }
+
+pub table Flaw   | explanation: Str {
+  bad_name       | "needs a name that isn't empty and has no dot"
+  duplicate_name | "is described twice"
+  bad_bytes      | "must have 1 to 8 bytes, which don't cross a multiple of 8"
+  bad_bits       | "must have at least one bit, and lie inside its register"
+  overlap        | "overlaps one that was described earlier"
+  bad_reset      | "can't hold its reset value"
+}
+
+// `name` is a register's name, or a field's path.
+pub data InvalidLayout { name: Text, flaw: Flaw }
+
+InvalidLayout is Shown {
+  fn text(self) -> Text { "{@name} {@flaw.explanation}" }
+}
+
+// Stands for a field without the cost of looking up its name. It works only with the layout that
+// it came from.
+pub type FieldId { internal word: Size, internal slot: Size, internal span: Span }
+
+pub FieldId is Equal
+
+type Tables {
+  words: List<Word> = [],
+  word_indexes: Map<u64, Size> = Map(),  // The key is an address divided by 8.
+  registers: Map<Text, Register> = Map(),
+  fields: Map<Text, FieldId> = Map(),
+}
+
+// A compiled set of registers. It never changes, and its copies share their memory.
+pub type Layout { tables: Frozen<Tables> }
+
+pub fn Layout.new(registers: [Register]) -> Layout fails InvalidLayout {
+  var tables = Tables {}
+  for register in registers { tables.add_register(register) }
+  Layout { tables: Frozen.of(tables) }
+}
+
+// Finds a field by a path such as "control.enable".
+pub fn Layout.field(self, path: Str) -> FieldId? { try @tables.fields.get(path) }
+
+fn is_name(name: Str) -> Bool { not name.is_empty() and not name.has('.') }
+
+fn Tables.add_register(edit self, register: Register) {
+  name = register.name
+  if not is_name(name) { fail InvalidLayout { name, flaw: :bad_name } }
+  if @registers.has(name) { fail InvalidLayout { name, flaw: :duplicate_name } }
+  bytes = Span.of_bytes(register.address, register.size)
+    else fail InvalidLayout { name, flaw: :bad_bytes }
+
+  word = @word_indexes.get_or_insert(register.address >> 3, @words.size)
+  if word == @words.size { @words.push(Word.new()) }
+  if not @words[word].add_register(bytes) { fail InvalidLayout { name, flaw: :overlap } }
+  for field in register.fields { @add_field(word, slot_for(register, bytes, field)) }
+  @registers[name] = register
+}
+
+fn Tables.add_field(edit self, word: Size, slot: Slot) {
+  name = slot.path
+  if @fields.has(name) { fail InvalidLayout { name, flaw: :duplicate_name } }
+  @fields[name] = FieldId { word, slot: @words[word].slots.size, span: slot.span }
+  if not @words[word].add_field(slot) { fail InvalidLayout { name, flaw: :overlap } }
+}
+
+// Checks all that a field can get wrong by itself, and positions it in its register's word.
+fn slot_for(register: Register, bytes: Span, field: Field) -> Slot {
+  name = path_of(register.name, field.name)
+  if not is_name(field.name) { fail InvalidLayout { name, flaw: :bad_name } }
+  if field.bit < 0 or not 1 <= field.width <= 8 * register.size - field.bit {
+    fail InvalidLayout { name, flaw: :bad_bits }
+  }
+
+  span = Span.of_bits(bytes.shift + field.bit, field.width)
+  if not span.fits(field.reset) { fail InvalidLayout { name, flaw: :bad_reset } }
+  Slot { path: name, span, access: field.access, reset: field.reset }
+}

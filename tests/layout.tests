@@ -1,0 +1,76 @@
+import guestregs { Field, Flaw, InvalidLayout, Layout, Register }
+
+fn register(name: Str, address: u64, size: Int) -> Register {
+  Register { name, address, size, fields: [] }
+}
+
+fn field(name: Str, bit: Int, width: Int) -> Field {
+  Field { name, bit, width, access: :read_write }
+}
+
+fn flaw_of(registers: [Register]) -> Flaw? {
+  _ = Layout.new(registers) catch e { return e.flaw }
+  none
+}
+
+// The fields go in a register of 16 bits, which doesn't start its word.
+fn flaw_of_fields(fields: [Field]) -> Flaw? {
+  flaw_of([Register { name: "r", address: 2, size: 2, fields }])
+}
+
+test "a field is found by its register's name and its own" {
+  layout = Layout.new([
+    Register { name: "a", address: 0, size: 4, fields: [field("x", 0, 1)] },
+    Register { name: "b", address: 4, size: 4, fields: [field("x", 0, 1)] },
+  ])
+
+  expect layout.field("a.x") is some(a) and layout.field("b.x") is some(b) and a != b
+  expect layout.field(each("x", "a", "a.y", "")) is none
+}
+
+test "a register has 1 to 8 bytes in one word" {
+  expect flaw_of([]) is none
+  expect flaw_of([register("a", 0, 8), register("b", 9, 3)]) is none
+  expect flaw_of([register("last", u64.max_value(), 1)]) is none
+  expect flaw_of([register("a", 6, 4)]) == :bad_bytes
+  expect flaw_of([register("a", 0, each(Int.min_value(), 0, 9, Int.max_value()))]) == :bad_bytes
+}
+
+test "a field lies inside its register" {
+  expect flaw_of_fields([field("x", 0, 16)]) is none
+  expect flaw_of_fields([field("x", 15, 1)]) is none
+  expect flaw_of_fields([field("x", each(Int.min_value(), -1, 15, Int.max_value()), 2)])
+    == :bad_bits
+  expect flaw_of_fields([field("x", 0, each(Int.min_value(), 0, 17, Int.max_value()))]) == :bad_bits
+}
+
+test "registers and fields may be neighbors, but can't overlap" {
+  expect flaw_of([register("a", 2, 2), register("b", 0, 2)]) is none
+  expect flaw_of([register("a", 2, 2), register("b", 0, 3)]) == :overlap
+  expect flaw_of_fields([field("x", 4, 4), field("y", 0, 4)]) is none
+  expect flaw_of_fields([field("x", 4, 4), field("y", 0, 5)]) == :overlap
+}
+
+test "a path can only mean one field" {
+  expect flaw_of([register("a", 0, 1), register("a", 8, 1)]) == :duplicate_name
+  expect flaw_of_fields([field("x", 0, 1), field("x", 1, 1)]) == :duplicate_name
+  name = each("", "a.b")
+  expect flaw_of([register(name, 0, 1)]) == :bad_name
+  expect flaw_of_fields([field(name, 0, 1)]) == :bad_name
+}
+
+test "a reset value has to fit" {
+  expect flaw_of_fields([Field { ..field("x", 3, 2), reset: 3 }]) is none
+  expect flaw_of_fields([Field { ..field("x", 3, 2), reset: 4 }]) == :bad_reset
+}
+
+test "a refusal names the field" {
+  registers = [Register { name: "control", address: 0, size: 1, fields: [field("mode", 7, 2)] }]
+  expect Layout.new(registers) fails InvalidLayout { name: "control.mode", flaw: :bad_bits }
+  expect "{InvalidLayout { name: "a.b", flaw: :bad_reset }}" == "a.b can't hold its reset value"
+}
+
+test "no description makes the compiler panic" (registers: List<Register>, fields: List<Field>) {
+  _ = flaw_of(registers)
+  _ = flaw_of_fields(fields)
+}

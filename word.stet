@@ -1,0 +1,64 @@
+// Registers are compiled in aligned words of eight bytes, so an access takes the same few
+// operations whether it covers part of a register, all of one or several small ones.
+import ./description { Access }
+
+pub type Shift = Int where 0 <= it < 64
+
+// A run of bits in a word.
+pub data Span { shift: Shift, mask: u64 }
+
+pub fn Span.of_bits(shift: Shift, width: Int) -> Span {
+  require 1 <= width <= 64 - shift
+
+  Span { shift, mask: (u64.max_value() >> (64 - width)) <<% shift }
+}
+
+// Returns none unless there's at least one byte, and they all lie in one word.
+pub fn Span.of_bytes(address: u64, size: Int) -> Span? {
+  first = Int(address & 7)
+  if 1 <= size <= 8 - first { Span.of_bits(8 * first, 8 * size) } else { none }
+}
+
+pub fn Span.extract(self, bits: u64) -> u64 { (bits & @mask) >> @shift }
+
+// Moves a value into position, and drops any of its bits that don't fit.
+pub fn Span.place(self, value: u64) -> u64 { (value <<% @shift) & @mask }
+
+pub fn Span.fits(self, value: u64) -> Bool { value <= @mask >> @shift }
+
+// A field at its position in a word.
+pub data Slot { path: Text, span: Span, access: Access, reset: u64 }
+
+pub type Word {
+  pub readonly slots: List<Slot> = [],
+  pub readonly mapped: u64 = 0,  // The bytes that belong to a register.
+  occupied: u64 = 0,             // The bits that belong to a field.
+  pub readonly reset: u64 = 0,
+  readable: u64 = 0,
+  stored: u64 = 0,  // The bits that take the value that the guest writes.
+}
+
+pub fn Word.new() -> Word { Word {} }
+
+// Returns false, and changes nothing, if another register has one of these bytes.
+pub fn Word.add_register(edit self, bytes: Span) -> Bool {
+  if @mapped & bytes.mask != 0 { return false }
+  @mapped |= bytes.mask
+  true
+}
+
+// Returns false, and changes nothing, if another field has one of these bits.
+pub fn Word.add_field(edit self, take slot: Slot) -> Bool {
+  mask = slot.span.mask
+  if @occupied & mask != 0 { return false }
+  @occupied |= mask
+  @reset |= slot.span.place(slot.reset)
+  if slot.access.is_readable { @readable |= mask }
+  match slot.access {
+    :read_write => @stored |= mask
+    :read_only | :constant | :hidden => {}
+  }
+
+  @slots.push(slot)
+  true
+}
