@@ -1,9 +1,11 @@
 // Gives a virtual machine's control registers their read-only, write-to-clear and locking behavior.
 //
-// Describe each Register and its Fields, and compile them into a Layout.
+// Describe each Register and its Fields, and compile them into a Layout. Then give each guest a
+// Bank, and pass its trapped accesses to `read` and `write`.
 
 pub module
 
+import ./bank
 import ./description
 import ./layout
 
@@ -15,3 +17,8 @@ pub type Layout = layout.Layout
 pub type FieldId = layout.FieldId
 pub type InvalidLayout = layout.InvalidLayout
 pub type Flaw = layout.Flaw
+
+pub type Bank = bank.Bank
+pub type Outcome = bank.Outcome
+pub type Fault = bank.Fault
+pub type InvalidValue = bank.InvalidValue

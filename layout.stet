@@ -43,6 +43,27 @@ pub fn Layout.new(registers: [Register]) -> Layout fails InvalidLayout {
 // Finds a field by a path such as "control.enable".
 pub fn Layout.field(self, path: Str) -> FieldId? { try @tables.fields.get(path) }
 
+internal fn Layout.words(self) -> [Word] { @tables.words }
+
+// Returns the index of the word that holds an address, if any register lies in that word.
+internal fn Layout.find_word(self, address: u64) -> Size? {
+  try @tables.word_indexes.get(address >> 3)
+}
+
+// Whether an id stands for exactly the bits of one of this layout's fields.
+pub fn Layout.has(self, field: FieldId) -> Bool {
+  words = @words()
+  field.word < words.size
+    and field.slot < words[field.word].slots.size
+    and words[field.word].slots[field.slot].span == field.span
+}
+
+internal fn Layout.slot(self, field: FieldId) -> read Slot {
+  require @has(field)
+
+  @tables.words[field.word].slots[field.slot]
+}
+
 fn is_name(name: Str) -> Bool { not name.is_empty() and not name.has('.') }
 
 fn Tables.add_register(edit self, register: Register) {

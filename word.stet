@@ -24,6 +24,8 @@ pub fn Span.extract(self, bits: u64) -> u64 { (bits & @mask) >> @shift }
 // Moves a value into position, and drops any of its bits that don't fit.
 pub fn Span.place(self, value: u64) -> u64 { (value <<% @shift) & @mask }
 
+pub fn Span.replace(self, bits: u64, value: u64) -> u64 { (bits & ~@mask) | @place(value) }
+
 pub fn Span.fits(self, value: u64) -> Bool { value <= @mask >> @shift }
 
 // A field at its position in a word.
@@ -61,4 +63,13 @@ pub fn Word.add_field(edit self, take slot: Slot) -> Bool {
 
   @slots.push(slot)
   true
+}
+
+// The bits that the guest would read.
+pub fn Word.visible(self, bits: u64) -> u64 { bits & @readable }
+
+// Returns the word's bits after a write of `data` to the bytes in `touched`.
+pub fn Word.write(self, bits: u64, touched: u64, data: u64) -> u64 {
+  replaced = touched & @stored
+  (bits & ~replaced) | (data & replaced)
 }

@@ -1,0 +1,80 @@
+// One guest's registers, as the guest and the host each use them.
+import ./layout { FieldId, Layout }
+import ./word { Span }
+
+// Why a guest's access was rejected. A rejected access has no effect.
+pub table Fault | explanation: Str {
+  bad_bytes     | "an access must have 1 to 8 bytes, which don't cross a multiple of 8"
+  unmapped      | "the access touches no register"
+}
+
+Fault is Shown {
+  fn text(self) -> Text { @explanation }
+}
+
+// Why the host couldn't set a field.
+pub table InvalidValue | explanation: Str {
+  fixed                | "the field's value is fixed"
+  too_wide             | "the value doesn't fit in the field"
+}
+
+InvalidValue is Shown {
+  fn text(self) -> Text { @explanation }
+}
+
+pub type Outcome {
+  // The accessed bytes as the guest sees them, with the first in the lowest bits. For a write, this
+  // is what they hold afterward.
+  pub readonly value: u64,
+}
+
+pub type Bank { pub readonly layout: Layout, cells: List<u64> }
+
+// Starts each field at its reset value.
+pub fn Bank.new(take layout: Layout) -> Bank {
+  cells = layout.words().map(word => word.reset)
+  Bank { layout, cells }
+}
+
+pub fn Bank.reset(edit self) {
+  for index, word in @layout.words() { @cells[index] = word.reset }
+}
+
+// The guest reads `size` bytes.
+pub fn Bank.read(edit self, address: u64, size: Int) -> Outcome fails Fault {
+  (index, bytes) = @locate(address, size)
+  word = @layout.words()[index]
+  Outcome { value: bytes.extract(word.visible(@cells[index])) }
+}
+
+// The guest writes the lowest `size` bytes of `value`.
+pub fn Bank.write(edit self, address: u64, size: Int, value: u64) -> Outcome fails Fault {
+  (index, bytes) = @locate(address, size)
+  word = @layout.words()[index]
+  @cells[index] = word.write(@cells[index], bytes.mask, bytes.place(value))
+  Outcome { value: bytes.extract(word.visible(@cells[index])) }
+}
+
+fn Bank.locate(self, address: u64, size: Int) -> (Size, Span) fails Fault {
+  bytes = Span.of_bytes(address, size) else fail :bad_bytes
+  index = @layout.find_word(address) else fail :unmapped
+  if @layout.words()[index].mapped & bytes.mask == 0 { fail :unmapped }
+  (index, bytes)
+}
+
+// The host reads a field, even a hidden one, with no side effects.
+pub fn Bank.get(self, field: FieldId) -> u64 {
+  require @layout.has(field)
+
+  field.span.extract(@cells[field.word])
+}
+
+// The host changes a field, even one that the guest can't.
+pub fn Bank.set(edit self, field: FieldId, value: u64) fails InvalidValue {
+  require @layout.has(field)
+
+  slot = @layout.slot(field)
+  if not slot.access.is_settable_by_host { fail :fixed }
+  if not slot.span.fits(value) { fail :too_wide }
+  @cells[field.word] = slot.span.replace(@cells[field.word], value)
+}

@@ -1,0 +1,10 @@
+import guestregs { Bank, Field, FieldId, Layout, Register }
+
+// A bank whose only register, "r", has eight bytes at address 0.
+pub fn bank_of(fields: [Field]) -> Bank {
+  Bank.new(Layout.new([Register { name: "r", address: 0, size: 8, fields }]))
+}
+
+pub fn id(bank: Bank, path: Str) -> FieldId {
+  bank.layout.field(path) else panic("there's no field {path}")
+}
