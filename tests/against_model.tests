@@ -1,0 +1,60 @@
+import guestregs { Bank, Fault, InvalidValue, Layout, Outcome }
+import random { Rng }
+import ./helpers { id }
+import ./model { Model, number_of }
+import ./samples { sample_bits, sample_bytes, sample_registers }
+
+type Answer = accepted(u64) | rejected(Fault)
+
+fn real_answer(access: fn() -> Outcome fails Fault) -> Answer {
+  outcome = access() catch fault { return :rejected(fault) }
+  :accepted(outcome.value)
+}
+
+fn model_answer(access: fn() -> u64 fails Fault) -> Answer {
+  :accepted(access() catch fault { return :rejected(fault) })
+}
+
+fn refusal(change: fn() fails InvalidValue) -> InvalidValue? {
+  change() catch e { return e }
+  none
+}
+
+fn compare_guest_access(edit rng: Rng, edit bank: Bank, edit model: Model) {
+  (address, size) = sample_bytes(edit rng)
+  if rng.chance(0.3) {
+    real = real_answer(() => bank.read(address, size))
+    expect real == model_answer(() => model.read(address, size))
+  } else {
+    value = sample_bits(edit rng, 64)
+    real = real_answer(() => bank.write(address, size, value))
+    expect real == model_answer(() => model.write(address, size, value))
+  }
+}
+
+fn compare_host_change(edit rng: Rng, edit bank: Bank, edit model: Model) {
+  if model.fields.is_empty() { return }
+  index = rng.below(model.fields.size)
+  field = id(bank, model.fields[index].path)
+  value = sample_bits(edit rng, min(model.fields[index].field.width + rng.below(2), 64))
+  real = refusal(() => bank.set(field, value))
+  expect real == refusal(() => model.set(index, value))
+}
+
+test "a bank agrees with the plain model, on any layout" (seed: u64) {
+  var rng = random.new(seed)
+  registers = sample_registers(edit rng)
+  var bank = Bank.new(Layout.new(registers)), model = Model.new(registers)
+  for _ in 0..100 {
+    match rng.below(50) {
+      0 => {
+        bank.reset()
+        model = Model.new(registers)
+      }
+      1..=10 => compare_host_change(edit rng, edit bank, edit model)
+      else => compare_guest_access(edit rng, edit bank, edit model)
+    }
+
+    for item in model.fields { expect bank.get(id(bank, item.path)) == number_of(item.bits) }
+  }
+}

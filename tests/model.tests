@@ -1,0 +1,87 @@
+// A slow, plain version of a Bank. It works from the descriptions a bit at a time, and uses no
+// masks and none of the package's code.
+import guestregs { Fault, Field, InvalidValue, Register }
+
+pub data ModelField { path: Text, register: Register, field: Field, bits: List<Bool> }
+
+pub data Model { registers: List<Register>, fields: List<ModelField> }
+
+pub fn Model.new(registers: [Register]) -> Model {
+  var fields = List<ModelField>()
+  for register in registers {
+    for field in register.fields {
+      path = "{register.name}.{field.name}"
+      fields.push(ModelField { path, register, field, bits: bits_of(field.reset, field.width) })
+    }
+  }
+
+  Model { registers: copy registers, fields }
+}
+
+fn bits_of(value: u64, width: Int) -> List<Bool> {
+  List.filled_by(width, i => (value >> i) % 2 == 1)
+}
+
+pub fn number_of(bits: [Bool]) -> u64 {
+  var number = u64(0)
+  for bit in reverse bits { number = 2 * number + u64(Int(bit)) }
+  number
+}
+
+// Pairs each bit of the field that an access touches with its position in the access's value.
+fn ModelField.touched(self, address: u64, size: Int) -> List<(Int, Int)> {
+  var pairs = List<(Int, Int)>()
+  for i in 0..@field.width {
+    position = 8 * (i128(@register.address) - i128(address)) + @field.bit + i
+    if 0 <= position < 8 * size { pairs.push((i, Int(position))) }
+  }
+
+  pairs
+}
+
+fn Model.check_bytes(self, address: u64, size: Int) fails Fault {
+  first = i128(address)
+  last = first + size - 1
+  if size < 1 or first / 8 != last / 8 { fail :bad_bytes }
+  if not @registers.any(r => i128(r.address) <= last and first < i128(r.address) + r.size) {
+    fail :unmapped
+  }
+}
+
+fn Model.visible(self, address: u64, size: Int) -> u64 {
+  var seen = List.filled(8 * size, false)
+  for item in @fields {
+    if item.field.access is :hidden { continue }
+    for (i, position) in item.touched(address, size) { seen[position] = item.bits[i] }
+  }
+
+  number_of(seen)
+}
+
+pub fn Model.read(edit self, address: u64, size: Int) -> u64 fails Fault {
+  @check_bytes(address, size)
+  @visible(address, size)
+}
+
+pub fn Model.write(edit self, address: u64, size: Int, value: u64) -> u64 fails Fault {
+  @check_bytes(address, size)
+  written = bits_of(value, 64)
+  for edit item in @fields {
+    for (i, position) in item.touched(address, size) {
+      match item.field.access {
+        :read_write => item.bits[i] = written[position]
+        :read_only | :constant | :hidden => {}
+      }
+    }
+  }
+
+  @visible(address, size)
+}
+
+pub fn Model.set(edit self, index: Int, value: u64) fails InvalidValue {
+  edit item = @fields[index]
+  if item.field.access is :constant { fail :fixed }
+  bits = bits_of(value, item.field.width)
+  if number_of(bits) != value { fail :too_wide }
+  item.bits = bits
+}

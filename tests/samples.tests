@@ -1,0 +1,68 @@
+// Random layouts, and random things to do with them.
+import guestregs { Access, Field, Register }
+import random { Rng }
+
+// Two neighbors, one a little way off, and two that are far apart.
+const word_addresses: [u64; 5] = [0x1000, 0x1008, 0x1040, 0x40_0000_0000, u64.max_value() - 7]
+
+// Registers of any size, with gaps between them and between their fields, in no order.
+pub fn sample_registers(edit rng: Rng) -> List<Register> {
+  var registers = List<Register>()
+  for start in word_addresses {
+    var byte = 0
+    while byte < 8 {
+      size = if rng.chance(0.3) { 8 - byte } else { rng.between(1, 8 - byte) }
+      if rng.chance(0.7) {
+        name = "r{registers.size}"
+        fields = sample_fields(edit rng, 8 * size)
+        registers.push(Register { name, address: start + u64(byte), size, fields })
+      }
+
+      byte += size
+    }
+  }
+
+  rng.shuffle(edit registers)
+  registers
+}
+
+fn sample_fields(edit rng: Rng, bit_count: Int) -> List<Field> {
+  var fields = List<Field>(), bit = 0
+  while bit < bit_count {
+    width = min(rng.between(1, pick(edit rng, [1, 4, 12, 24, 200])), bit_count - bit)
+    if rng.chance(0.85) {
+      fields.push(sample_field(edit rng, "f{fields.size}", bit, width))
+    }
+
+    bit += width
+  }
+
+  rng.shuffle(edit fields)
+  fields
+}
+
+fn sample_field(edit rng: Rng, name: Str, bit: Int, width: Int) -> Field {
+  access = pick(edit rng, Access.all)
+  Field { name, bit, width, access, reset: sample_bits(edit rng, width) }
+}
+
+// A number of at most `width` bits, which is often all zeros, all ones or mostly zeros.
+pub fn sample_bits(edit rng: Rng, width: Int) -> u64 {
+  dense = rng.next()
+  sparse = dense & rng.next() & rng.next()
+  pick(edit rng, [0, u64.max_value(), dense, sparse]) >> (64 - width)
+}
+
+// An address and a size, which now and then cross into another word or miss every register.
+pub fn sample_bytes(edit rng: Rng) -> (u64, Int) {
+  if rng.chance(0.1) {
+    return (pick(edit rng, word_addresses) +% u64.wrap(rng.between(-16, 16)), rng.between(0, 9))
+  }
+
+  byte = rng.below(8)
+  (pick(edit rng, word_addresses) + u64(byte), rng.between(1, 8 - byte))
+}
+
+pub fn pick<T: Copy>(edit rng: Rng, choices: [T]) -> T {
+  rng.choice(choices) else panic("there's nothing to pick")
+}
