@@ -44,7 +44,9 @@ pub fn Bank.reset(edit self) {
 pub fn Bank.read(edit self, address: u64, size: Int) -> Outcome fails Fault {
   (index, bytes) = @locate(address, size)
   word = @layout.words()[index]
-  Outcome { value: bytes.extract(word.visible(@cells[index])) }
+  before = @cells[index]
+  @cells[index] = word.read(before, bytes.mask)
+  Outcome { value: bytes.extract(word.visible(before)) }
 }
 
 // The guest writes the lowest `size` bytes of `value`.

@@ -1,11 +1,14 @@
 // What a host writes to describe its registers.
 
 // How a field responds to the guest.
-pub table Access | is_readable: Bool | is_settable_by_host: Bool {
-  read_write     | true              | true
-  read_only      | true              | true   // The host's own status, which it may change.
-  constant       | true              | false  // It always holds its reset value.
-  hidden         | false             | true   // The host's private state, which reads as zero.
+pub table Access     | is_readable: Bool | is_settable_by_host: Bool {
+  read_write         | true              | true
+  read_only          | true              | true   // The host's own status, which it may change.
+  constant           | true              | false  // It always holds its reset value.
+  hidden             | false             | true   // The host's private state, which reads as zero.
+  write_one_to_clear | true              | true
+  write_one_to_set   | true              | true
+  clear_on_read      | true              | true  // It ignores writes.
 }
 
 // A run of bits in a register. Bit 0 is the lowest bit of the register's first byte.

@@ -38,6 +38,9 @@ pub type Word {
   pub readonly reset: u64 = 0,
   readable: u64 = 0,
   stored: u64 = 0,  // The bits that take the value that the guest writes.
+  cleared_by_one: u64 = 0,
+  set_by_one: u64 = 0,
+  cleared_by_read: u64 = 0,
 }
 
 pub fn Word.new() -> Word { Word {} }
@@ -58,6 +61,9 @@ pub fn Word.add_field(edit self, take slot: Slot) -> Bool {
   if slot.access.is_readable { @readable |= mask }
   match slot.access {
     :read_write => @stored |= mask
+    :write_one_to_clear => @cleared_by_one |= mask
+    :write_one_to_set => @set_by_one |= mask
+    :clear_on_read => @cleared_by_read |= mask
     :read_only | :constant | :hidden => {}
   }
 
@@ -68,8 +74,12 @@ pub fn Word.add_field(edit self, take slot: Slot) -> Bool {
 // The bits that the guest would read.
 pub fn Word.visible(self, bits: u64) -> u64 { bits & @readable }
 
+// Returns the word's bits after a read of the bytes in `touched`.
+pub fn Word.read(self, bits: u64, touched: u64) -> u64 { bits & ~(touched & @cleared_by_read) }
+
 // Returns the word's bits after a write of `data` to the bytes in `touched`.
 pub fn Word.write(self, bits: u64, touched: u64, data: u64) -> u64 {
-  replaced = touched & @stored
-  (bits & ~replaced) | (data & replaced)
+  ones = data & touched
+  cleared = (touched & @stored) | (ones & @cleared_by_one)
+  (bits & ~cleared) | (ones & (@stored | @set_by_one))
 }

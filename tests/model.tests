@@ -60,7 +60,13 @@ fn Model.visible(self, address: u64, size: Int) -> u64 {
 
 pub fn Model.read(edit self, address: u64, size: Int) -> u64 fails Fault {
   @check_bytes(address, size)
-  @visible(address, size)
+  value = @visible(address, size)
+  for edit item in @fields {
+    if item.field.access is not :clear_on_read { continue }
+    for (i, _) in item.touched(address, size) { item.bits[i] = false }
+  }
+
+  value
 }
 
 pub fn Model.write(edit self, address: u64, size: Int, value: u64) -> u64 fails Fault {
@@ -70,7 +76,9 @@ pub fn Model.write(edit self, address: u64, size: Int, value: u64) -> u64 fails 
     for (i, position) in item.touched(address, size) {
       match item.field.access {
         :read_write => item.bits[i] = written[position]
-        :read_only | :constant | :hidden => {}
+        :write_one_to_clear => if written[position] { item.bits[i] = false }
+        :write_one_to_set => if written[position] { item.bits[i] = true }
+        :read_only | :constant | :hidden | :clear_on_read => {}
       }
     }
   }
