@@ -1,6 +1,6 @@
 // One guest's registers, as the guest and the host each use them.
 import ./layout { FieldId, Layout }
-import ./word { Span }
+import ./word { Cell, Span }
 
 // Why a guest's access was rejected. A rejected access has no effect.
 pub table Fault | explanation: Str {
@@ -28,16 +28,16 @@ pub type Outcome {
   pub readonly value: u64,
 }
 
-pub type Bank { pub readonly layout: Layout, cells: List<u64> }
+pub type Bank { pub readonly layout: Layout, cells: List<Cell> }
 
 // Starts each field at its reset value.
 pub fn Bank.new(take layout: Layout) -> Bank {
-  cells = layout.words().map(word => word.reset)
+  cells = layout.words().map(word => word.reset_cell())
   Bank { layout, cells }
 }
 
 pub fn Bank.reset(edit self) {
-  for index, word in @layout.words() { @cells[index] = word.reset }
+  for index, word in @layout.words() { @cells[index] = word.reset_cell() }
 }
 
 // The guest reads `size` bytes.
@@ -68,7 +68,7 @@ fn Bank.locate(self, address: u64, size: Int) -> (Size, Span) fails Fault {
 pub fn Bank.get(self, field: FieldId) -> u64 {
   require @layout.has(field)
 
-  field.span.extract(@cells[field.word])
+  field.span.extract(@cells[field.word].bits)
 }
 
 // The host changes a field, even one that the guest can't.
@@ -78,5 +78,6 @@ pub fn Bank.set(edit self, field: FieldId, value: u64) fails InvalidValue {
   slot = @layout.slot(field)
   if not slot.access.is_settable_by_host { fail :fixed }
   if not slot.span.fits(value) { fail :too_wide }
-  @cells[field.word] = slot.span.replace(@cells[field.word], value)
+  edit cell = @cells[field.word]
+  cell.bits = slot.span.replace(cell.bits, value)
 }

@@ -9,6 +9,7 @@ pub table Access     | is_readable: Bool | is_settable_by_host: Bool {
   write_one_to_clear | true              | true
   write_one_to_set   | true              | true
   clear_on_read      | true              | true  // It ignores writes.
+  write_once         | true              | true  // Each byte takes the guest's first write since a reset.
 }
 
 // A run of bits in a register. Bit 0 is the lowest bit of the register's first byte.

@@ -31,16 +31,20 @@ pub fn Span.fits(self, value: u64) -> Bool { value <= @mask >> @shift }
 // A field at its position in a word.
 pub data Slot { path: Text, span: Span, access: Access, reset: u64 }
 
+// One guest's state of a word. `spent` has the write-once bits that the guest has written.
+pub data Cell { bits: u64, spent: u64 }
+
 pub type Word {
   pub readonly slots: List<Slot> = [],
   pub readonly mapped: u64 = 0,  // The bytes that belong to a register.
   occupied: u64 = 0,             // The bits that belong to a field.
-  pub readonly reset: u64 = 0,
+  reset: u64 = 0,
   readable: u64 = 0,
   stored: u64 = 0,  // The bits that take the value that the guest writes.
   cleared_by_one: u64 = 0,
   set_by_one: u64 = 0,
   cleared_by_read: u64 = 0,
+  write_once: u64 = 0,
 }
 
 pub fn Word.new() -> Word { Word {} }
@@ -64,6 +68,10 @@ pub fn Word.add_field(edit self, take slot: Slot) -> Bool {
     :write_one_to_clear => @cleared_by_one |= mask
     :write_one_to_set => @set_by_one |= mask
     :clear_on_read => @cleared_by_read |= mask
+    :write_once => {
+      @stored |= mask
+      @write_once |= mask
+    }
     :read_only | :constant | :hidden => {}
   }
 
@@ -71,15 +79,23 @@ pub fn Word.add_field(edit self, take slot: Slot) -> Bool {
   true
 }
 
+pub fn Word.reset_cell(self) -> Cell { Cell { bits: @reset, spent: 0 } }
+
 // The bits that the guest would read.
-pub fn Word.visible(self, bits: u64) -> u64 { bits & @readable }
+pub fn Word.visible(self, cell: Cell) -> u64 { cell.bits & @readable }
 
-// Returns the word's bits after a read of the bytes in `touched`.
-pub fn Word.read(self, bits: u64, touched: u64) -> u64 { bits & ~(touched & @cleared_by_read) }
+// Returns the state after a read of the bytes in `touched`.
+pub fn Word.read(self, cell: Cell, touched: u64) -> Cell {
+  Cell { ..cell, bits: cell.bits & ~(touched & @cleared_by_read) }
+}
 
-// Returns the word's bits after a write of `data` to the bytes in `touched`.
-pub fn Word.write(self, bits: u64, touched: u64, data: u64) -> u64 {
-  ones = data & touched
-  cleared = (touched & @stored) | (ones & @cleared_by_one)
-  (bits & ~cleared) | (ones & (@stored | @set_by_one))
+// Returns the state after a write of `data` to the bytes in `touched`.
+pub fn Word.write(self, cell: Cell, touched: u64, data: u64) -> Cell {
+  open = touched & ~cell.spent
+  ones = data & open
+  cleared = (open & @stored) | (ones & @cleared_by_one)
+  Cell {
+    bits: (cell.bits & ~cleared) | (ones & (@stored | @set_by_one)),
+    spent: cell.spent | (open & @write_once),
+  }
 }

@@ -2,7 +2,13 @@
 // masks and none of the package's code.
 import guestregs { Fault, Field, InvalidValue, Register }
 
-pub data ModelField { path: Text, register: Register, field: Field, bits: List<Bool> }
+pub data ModelField {
+  path: Text,
+  register: Register,
+  field: Field,
+  bits: List<Bool>,
+  spent: Set<Int> = Set(),
+}
 
 pub data Model { registers: List<Register>, fields: List<ModelField> }
 
@@ -78,6 +84,10 @@ pub fn Model.write(edit self, address: u64, size: Int, value: u64) -> u64 fails 
         :read_write => item.bits[i] = written[position]
         :write_one_to_clear => if written[position] { item.bits[i] = false }
         :write_one_to_set => if written[position] { item.bits[i] = true }
+        :write_once => if not item.spent.has(i) {
+          item.bits[i] = written[position]
+          _ = item.spent.add(i)
+        }
         :read_only | :constant | :hidden | :clear_on_read => {}
       }
     }
