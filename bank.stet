@@ -53,7 +53,7 @@ pub fn Bank.read(edit self, address: u64, size: Int) -> Outcome fails Fault {
 pub fn Bank.write(edit self, address: u64, size: Int, value: u64) -> Outcome fails Fault {
   (index, bytes) = @locate(address, size)
   word = @layout.words()[index]
-  @cells[index] = word.write(@cells[index], bytes.mask, bytes.place(value))
+  @cells[index] = word.write(@cells[index], bytes.mask, bytes.place(value), word.locked(@cells))
   Outcome { value: bytes.extract(word.visible(@cells[index])) }
 }
 

@@ -13,7 +13,17 @@ pub table Access     | is_readable: Bool | is_settable_by_host: Bool {
 }
 
 // A run of bits in a register. Bit 0 is the lowest bit of the register's first byte.
-pub data Field { name: Text, bit: Int, width: Int = 1, access: Access, reset: u64 = 0 }
+pub data Field {
+  name: Text,
+  bit: Int,
+  width: Int = 1,
+  access: Access,
+  reset: u64 = 0,
+
+  // The path of a field in any register, such as "control.lock". While that one isn't zero, this
+  // one ignores the guest's writes.
+  locked_by: Text? = none,
+}
 
 // A little-endian register of `size` bytes. Bits that aren't in a field read as zero, and ignore
 // writes.

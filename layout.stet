@@ -1,6 +1,6 @@
 // Checks a host's descriptions, and compiles them into words.
 import ./description { Field, Register, path_of }
-import ./word { Slot, Span, Word }
+import ./word { Lock, Slot, Span, Word }
 
 pub table Flaw   | explanation: Str {
   bad_name       | "needs a name that isn't empty and has no dot"
@@ -9,6 +9,7 @@ pub table Flaw   | explanation: Str {
   bad_bits       | "must have at least one bit, and lie inside its register"
   overlap        | "overlaps one that was described earlier"
   bad_reset      | "can't hold its reset value"
+  bad_lock       | "must be locked by a field that exists, and that the guest can read"
 }
 
 // `name` is a register's name, or a field's path.
@@ -37,6 +38,14 @@ pub type Layout { tables: Frozen<Tables> }
 pub fn Layout.new(registers: [Register]) -> Layout fails InvalidLayout {
   var tables = Tables {}
   for register in registers { tables.add_register(register) }
+
+  // Locks come last, since a field may be described before the one that locks it.
+  for register in registers {
+    for field in register.fields {
+      if field.locked_by is some(key) { tables.add_lock(path_of(register.name, field.name), key) }
+    }
+  }
+
   Layout { tables: Frozen.of(tables) }
 }
 
@@ -85,6 +94,22 @@ fn Tables.add_field(edit self, word: Size, slot: Slot) {
   if @fields.has(name) { fail InvalidLayout { name, flaw: :duplicate_name } }
   @fields[name] = FieldId { word, slot: @words[word].slots.size, span: slot.span }
   if not @words[word].add_field(slot) { fail InvalidLayout { name, flaw: :overlap } }
+}
+
+fn Tables.add_lock(edit self, name: Str, key_path: Str) {
+  field = @fields.get(name) else panic("every field is added before any lock")
+  key = @fields.get(key_path) else fail InvalidLayout { name, flaw: :bad_lock }
+
+  // A guest could learn a hidden key by seeing whether its writes are ignored.
+  if not @words[key.word].slots[key.slot].access.is_readable {
+    fail InvalidLayout { name, flaw: :bad_lock }
+  }
+
+  @words[field.word].add_lock(Lock {
+    key_word: key.word,
+    key: key.span.mask,
+    guarded: field.span.mask,
+  })
 }
 
 // Checks all that a field can get wrong by itself, and positions it in its register's word.

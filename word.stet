@@ -34,6 +34,9 @@ pub data Slot { path: Text, span: Span, access: Access, reset: u64 }
 // One guest's state of a word. `spent` has the write-once bits that the guest has written.
 pub data Cell { bits: u64, spent: u64 }
 
+// While any of the `key` bits of the word at `key_word` is set, the `guarded` bits ignore writes.
+pub data Lock { key_word: Size, key: u64, guarded: u64 }
+
 pub type Word {
   pub readonly slots: List<Slot> = [],
   pub readonly mapped: u64 = 0,  // The bytes that belong to a register.
@@ -45,6 +48,7 @@ pub type Word {
   set_by_one: u64 = 0,
   cleared_by_read: u64 = 0,
   write_once: u64 = 0,
+  locks: List<Lock> = [],
 }
 
 pub fn Word.new() -> Word { Word {} }
@@ -79,6 +83,24 @@ pub fn Word.add_field(edit self, take slot: Slot) -> Bool {
   true
 }
 
+// Fields that have the same key share an entry, so that a write tests each key once.
+pub fn Word.add_lock(edit self, lock: Lock) {
+  match @locks.find_where(other => other.key_word == lock.key_word and other.key == lock.key) {
+    some(index) => @locks[index].guarded |= lock.guarded
+    none => @locks.push(lock)
+  }
+}
+
+// The bits that are locked, given the state of every word.
+pub fn Word.locked(self, cells: [Cell]) -> u64 {
+  var locked = u64(0)
+  for lock in @locks {
+    if cells[lock.key_word].bits & lock.key != 0 { locked |= lock.guarded }
+  }
+
+  locked
+}
+
 pub fn Word.reset_cell(self) -> Cell { Cell { bits: @reset, spent: 0 } }
 
 // The bits that the guest would read.
@@ -90,8 +112,8 @@ pub fn Word.read(self, cell: Cell, touched: u64) -> Cell {
 }
 
 // Returns the state after a write of `data` to the bytes in `touched`.
-pub fn Word.write(self, cell: Cell, touched: u64, data: u64) -> Cell {
-  open = touched & ~cell.spent
+pub fn Word.write(self, cell: Cell, touched: u64, data: u64, locked: u64) -> Cell {
+  open = touched & ~(cell.spent | locked)
   ones = data & open
   cleared = (open & @stored) | (ones & @cleared_by_one)
   Cell {

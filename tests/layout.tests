@@ -64,6 +64,13 @@ test "a reset value has to fit" {
   expect flaw_of_fields([Field { ..field("x", 3, 2), reset: 4 }]) == :bad_reset
 }
 
+test "a lock has to be a field that the guest can read" {
+  secret = Field { name: "secret", bit: 1, access: :hidden }
+  expect flaw_of_fields([Field { ..field("x", 0, 1), locked_by: "r.x" }]) is none
+  locked = Field { ..field("x", 0, 1), locked_by: each("r.secret", "r.missing", "x") }
+  expect flaw_of_fields([locked, secret]) == :bad_lock
+}
+
 test "a refusal names the field" {
   registers = [Register { name: "control", address: 0, size: 1, fields: [field("mode", 7, 2)] }]
   expect Layout.new(registers) fails InvalidLayout { name: "control.mode", flaw: :bad_bits }

@@ -1,4 +1,4 @@
-import guestregs { Field }
+import guestregs { Bank, Field, Layout, Register }
 import ./helpers { bank_of, id }
 
 const base = Field { name: "base", bit: 0, width: 64, access: :write_once }
@@ -27,4 +27,45 @@ test "the host's changes neither use up a write-once field nor open it again" {
   expect bank.write(0, 8, 2).value == 2
   bank.set(id(bank, "r.base"), 3)
   expect bank.write(0, 8, 4).value == 3
+}
+
+fn locked_bank() -> Bank {
+  bank_of([
+    Field { name: "mode", bit: 0, width: 4, access: :read_write, locked_by: "r.lock" },
+    Field { name: "free", bit: 4, width: 3, access: :read_write },
+    Field { name: "lock", bit: 7, access: :write_one_to_set },
+  ])
+}
+
+test "the write that sets a lock is the last that its fields take" {
+  var bank = locked_bank()
+  expect bank.write(0, 1, 0x11).value == 0x11
+  expect bank.write(0, 1, 0xa2).value == 0xa2
+  expect bank.write(0, 1, 0x33).value == 0xb2
+}
+
+test "the host can change a locked field, or unlock it" {
+  var bank = locked_bank()
+  _ = bank.write(0, 1, 0x80)
+  bank.set(id(bank, "r.mode"), 5)
+  expect bank.write(0, 1, 0x06).value == 0x85
+  bank.set(id(bank, "r.lock"), 0)
+  expect bank.write(0, 1, 0x06).value == 0x06
+}
+
+test "a lock can be in another register, and a write that it stops isn't used up" {
+  busy = Field { name: "busy", bit: 8, width: 2, access: :read_only, reset: 2 }
+  var bank = Bank.new(Layout.new([
+    Register {
+      name: "table",
+      address: 0,
+      size: 8,
+      fields: [Field { ..base, locked_by: "status.busy" }],
+    },
+    Register { name: "status", address: 0x104, size: 4, fields: [busy] },
+  ]))
+
+  expect bank.write(0, 8, 1).value == 0
+  bank.set(id(bank, "status.busy"), 0)
+  expect bank.write(0, 8, 2).value == 2
 }

@@ -64,6 +64,10 @@ fn Model.visible(self, address: u64, size: Int) -> u64 {
   number_of(seen)
 }
 
+fn Model.is_locked(self, field: Field) -> Bool {
+  field.locked_by is some(key) and @fields.any(item => item.path == key and item.bits.has(true))
+}
+
 pub fn Model.read(edit self, address: u64, size: Int) -> u64 fails Fault {
   @check_bytes(address, size)
   value = @visible(address, size)
@@ -78,7 +82,9 @@ pub fn Model.read(edit self, address: u64, size: Int) -> u64 fails Fault {
 pub fn Model.write(edit self, address: u64, size: Int, value: u64) -> u64 fails Fault {
   @check_bytes(address, size)
   written = bits_of(value, 64)
-  for edit item in @fields {
+  locked = @fields.map(item => @is_locked(item.field))
+  for index, edit item in @fields {
+    if locked[index] { continue }
     for (i, position) in item.touched(address, size) {
       match item.field.access {
         :read_write => item.bits[i] = written[position]

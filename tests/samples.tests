@@ -22,8 +22,26 @@ pub fn sample_registers(edit rng: Rng) -> List<Register> {
     }
   }
 
+  add_locks(edit rng, edit registers)
   rng.shuffle(edit registers)
   registers
+}
+
+// There are only a few keys, so that fields often share one.
+fn add_locks(edit rng: Rng, edit registers: [Register]) {
+  var paths = List<Text>()
+  for register in registers {
+    for field in register.fields {
+      if field.access.is_readable { paths.push("{register.name}.{field.name}") }
+    }
+  }
+
+  keys = rng.sample(paths, min(paths.size, 4))
+  for edit register in registers {
+    for edit field in register.fields {
+      if rng.chance(0.3) { field.locked_by = rng.choice(keys) }
+    }
+  }
 }
 
 fn sample_fields(edit rng: Rng, bit_count: Int) -> List<Field> {
