@@ -3,9 +3,10 @@ import ./layout { FieldId, Layout }
 import ./word { Cell, Span }
 
 // Why a guest's access was rejected. A rejected access has no effect.
-pub table Fault | explanation: Str {
-  bad_bytes     | "an access must have 1 to 8 bytes, which don't cross a multiple of 8"
-  unmapped      | "the access touches no register"
+pub table Fault   | explanation: Str {
+  bad_bytes       | "an access must have 1 to 8 bytes, which don't cross a multiple of 8"
+  unmapped        | "the access touches no register"
+  forbidden_value | "the write contains a forbidden value"
 }
 
 Fault is Shown {
@@ -16,6 +17,7 @@ Fault is Shown {
 pub table InvalidValue | explanation: Str {
   fixed                | "the field's value is fixed"
   too_wide             | "the value doesn't fit in the field"
+  forbidden            | "the value isn't one that the field allows"
 }
 
 InvalidValue is Shown {
@@ -54,6 +56,7 @@ pub fn Bank.write(edit self, address: u64, size: Int, value: u64) -> Outcome fai
   (index, bytes) = @locate(address, size)
   word = @layout.words()[index]
   @cells[index] = word.write(@cells[index], bytes.mask, bytes.place(value), word.locked(@cells))
+    else fail :forbidden_value
   Outcome { value: bytes.extract(word.visible(@cells[index])) }
 }
 
@@ -78,6 +81,7 @@ pub fn Bank.set(edit self, field: FieldId, value: u64) fails InvalidValue {
   slot = @layout.slot(field)
   if not slot.access.is_settable_by_host { fail :fixed }
   if not slot.span.fits(value) { fail :too_wide }
+  if not slot.can_hold(value) { fail :forbidden }
   edit cell = @cells[field.word]
   cell.bits = slot.span.replace(cell.bits, value)
 }

@@ -10,7 +10,11 @@ pub table Access     | is_readable: Bool | is_settable_by_host: Bool {
   write_one_to_set   | true              | true
   clear_on_read      | true              | true  // It ignores writes.
   write_once         | true              | true  // Each byte takes the guest's first write since a reset.
+  reserved           | true              | false  // It's always zero, and a write of anything else is forbidden.
 }
+
+// The values that a field may hold. All others are forbidden. `between` includes both of its ends.
+pub type Allowed = any | between(u64, u64) | one_of(List<u64>) | except(List<u64>)
 
 // A run of bits in a register. Bit 0 is the lowest bit of the register's first byte.
 pub data Field {
@@ -19,6 +23,10 @@ pub data Field {
   width: Int = 1,
   access: Access,
   reset: u64 = 0,
+
+  // Only a read_write or write_once field can have a limit, since no other takes a value from the
+  // guest.
+  allowed: Allowed = :any,
 
   // The path of a field in any register, such as "control.lock". While that one isn't zero, this
   // one ignores the guest's writes.

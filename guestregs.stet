@@ -10,6 +10,7 @@ import ./description
 import ./layout
 
 pub type Access = description.Access
+pub type Allowed = description.Allowed
 pub type Field = description.Field
 pub type Register = description.Register
 

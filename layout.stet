@@ -1,5 +1,6 @@
 // Checks a host's descriptions, and compiles them into words.
 import ./description { Field, Register, path_of }
+import ./value_set { ValueSet }
 import ./word { Lock, Slot, Span, Word }
 
 pub table Flaw   | explanation: Str {
@@ -9,6 +10,8 @@ pub table Flaw   | explanation: Str {
   bad_bits       | "must have at least one bit, and lie inside its register"
   overlap        | "overlaps one that was described earlier"
   bad_reset      | "can't hold its reset value"
+  needless_limit | "takes no value from the guest, so its values can't be limited"
+  bad_limit      | "lists a value that's too wide for it"
   bad_lock       | "must be locked by a field that exists, and that the guest can read"
 }
 
@@ -121,6 +124,22 @@ fn slot_for(register: Register, bytes: Span, field: Field) -> Slot {
   }
 
   span = Span.of_bits(bytes.shift + field.bit, field.width)
-  if not span.fits(field.reset) { fail InvalidLayout { name, flaw: :bad_reset } }
-  Slot { path: name, span, access: field.access, reset: field.reset }
+  limit = limit_for(name, span, field)
+  slot = Slot { path: name, span, access: field.access, reset: field.reset, limit }
+  if not slot.can_hold(field.reset) { fail InvalidLayout { name, flaw: :bad_reset } }
+  slot
+}
+
+// Both refusals are of a limit that wouldn't stop the writes that its author meant it to.
+fn limit_for(name: Str, span: Span, field: Field) -> ValueSet? {
+  if field.allowed is :any { return none }
+  if field.access is not (:read_write | :write_once) {
+    fail InvalidLayout { name, flaw: :needless_limit }
+  }
+
+  if field.allowed is :one_of(values) | :except(values) and not values.all(v => span.fits(v)) {
+    fail InvalidLayout { name, flaw: :bad_limit }
+  }
+
+  ValueSet.new(field.allowed)
 }

@@ -1,6 +1,7 @@
 // Registers are compiled in aligned words of eight bytes, so an access takes the same few
 // operations whether it covers part of a register, all of one or several small ones.
 import ./description { Access }
+import ./value_set { ValueSet }
 
 pub type Shift = Int where 0 <= it < 64
 
@@ -29,7 +30,14 @@ pub fn Span.replace(self, bits: u64, value: u64) -> u64 { (bits & ~@mask) | @pla
 pub fn Span.fits(self, value: u64) -> Bool { value <= @mask >> @shift }
 
 // A field at its position in a word.
-pub data Slot { path: Text, span: Span, access: Access, reset: u64 }
+pub data Slot { path: Text, span: Span, access: Access, reset: u64, limit: ValueSet? }
+
+pub fn Slot.can_hold(self, value: u64) -> Bool {
+  if @access is :reserved { return value == 0 }
+  @span.fits(value) and (@limit?.has(value) else true)
+}
+
+type Limit { span: Span, values: ValueSet }
 
 // One guest's state of a word. `spent` has the write-once bits that the guest has written.
 pub data Cell { bits: u64, spent: u64 }
@@ -48,6 +56,8 @@ pub type Word {
   set_by_one: u64 = 0,
   cleared_by_read: u64 = 0,
   write_once: u64 = 0,
+  reserved: u64 = 0,
+  limits: List<Limit> = [],
   locks: List<Lock> = [],
 }
 
@@ -76,9 +86,11 @@ pub fn Word.add_field(edit self, take slot: Slot) -> Bool {
       @stored |= mask
       @write_once |= mask
     }
+    :reserved => @reserved |= mask
     :read_only | :constant | :hidden => {}
   }
 
+  if slot.limit is some(values) { @limits.push(Limit { span: slot.span, values }) }
   @slots.push(slot)
   true
 }
@@ -111,13 +123,22 @@ pub fn Word.read(self, cell: Cell, touched: u64) -> Cell {
   Cell { ..cell, bits: cell.bits & ~(touched & @cleared_by_read) }
 }
 
-// Returns the state after a write of `data` to the bytes in `touched`.
-pub fn Word.write(self, cell: Cell, touched: u64, data: u64, locked: u64) -> Cell {
+// Returns the state after a write of `data` to the bytes in `touched`, or none if it's forbidden.
+pub fn Word.write(self, cell: Cell, touched: u64, data: u64, locked: u64) -> Cell? {
+  if data & touched & @reserved != 0 { return none }
   open = touched & ~(cell.spent | locked)
   ones = data & open
   cleared = (open & @stored) | (ones & @cleared_by_one)
-  Cell {
-    bits: (cell.bits & ~cleared) | (ones & (@stored | @set_by_one)),
-    spent: cell.spent | (open & @write_once),
-  }
+  bits = (cell.bits & ~cleared) | (ones & (@stored | @set_by_one))
+
+  // What the guest offers differs from what would be stored if some of it is locked or spent.
+  // Neither may be forbidden.
+  offered = (cell.bits & ~touched) | (data & touched)
+  if not @meets_limits(offered, touched) { return none }
+  if open != touched and not @meets_limits(bits, touched) { return none }
+  Cell { bits, spent: cell.spent | (open & @write_once) }
+}
+
+fn Word.meets_limits(self, bits: u64, touched: u64) -> Bool {
+  @limits.all(limit => limit.span.mask & touched == 0 or limit.values.has(limit.span.extract(bits)))
 }

@@ -1,4 +1,4 @@
-import guestregs { Field, Flaw, InvalidLayout, Layout, Register }
+import guestregs { Access, Allowed, Field, Flaw, InvalidLayout, Layout, Register }
 
 fn register(name: Str, address: u64, size: Int) -> Register {
   Register { name, address, size, fields: [] }
@@ -62,6 +62,19 @@ test "a path can only mean one field" {
 test "a reset value has to fit" {
   expect flaw_of_fields([Field { ..field("x", 3, 2), reset: 3 }]) is none
   expect flaw_of_fields([Field { ..field("x", 3, 2), reset: 4 }]) == :bad_reset
+}
+
+test "a reset value can't be forbidden" {
+  expect flaw_of_fields([Field { ..field("x", 0, 2), allowed: :between(1, 3) }]) == :bad_reset
+  expect flaw_of_fields([Field { ..field("x", 0, 2), access: :reserved, reset: 1 }]) == :bad_reset
+}
+
+test "a limit that would stop nothing is refused" {
+  allowed = each(Allowed.except([0x30]), :one_of([0, 4]))
+  expect flaw_of_fields([Field { ..field("x", 4, 2), allowed }]) == :bad_limit
+
+  access = each(Access.hidden, :read_only, :write_one_to_set)
+  expect flaw_of_fields([Field { ..field("x", 4, 2), access, allowed }]) == :needless_limit
 }
 
 test "a lock has to be a field that the guest can read" {

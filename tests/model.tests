@@ -79,33 +79,56 @@ pub fn Model.read(edit self, address: u64, size: Int) -> u64 fails Fault {
   value
 }
 
+fn is_forbidden(field: Field, bits: [Bool]) -> Bool {
+  value = number_of(bits)
+  if field.access is :reserved { return value != 0 }
+  match field.allowed {
+    :any => false
+    :between(low, high) => value < low or value > high
+    :one_of(values) => not values.has(value)
+    :except(values) => values.has(value)
+  }
+}
+
+fn ModelField.write_bit(edit self, i: Int, is_one: Bool) {
+  match @field.access {
+    :read_write => @bits[i] = is_one
+    :write_one_to_clear => if is_one { @bits[i] = false }
+    :write_one_to_set => if is_one { @bits[i] = true }
+    :write_once => if not @spent.has(i) {
+      @bits[i] = is_one
+      _ = @spent.add(i)
+    }
+    :read_only | :constant | :hidden | :clear_on_read | :reserved => {}
+  }
+}
+
 pub fn Model.write(edit self, address: u64, size: Int, value: u64) -> u64 fails Fault {
   @check_bytes(address, size)
   written = bits_of(value, 64)
-  locked = @fields.map(item => @is_locked(item.field))
-  for index, edit item in @fields {
-    if locked[index] { continue }
+  var fields = @fields
+  for edit item in fields {
+    is_locked = @is_locked(item.field)
+    var offered = copy item.bits
     for (i, position) in item.touched(address, size) {
-      match item.field.access {
-        :read_write => item.bits[i] = written[position]
-        :write_one_to_clear => if written[position] { item.bits[i] = false }
-        :write_one_to_set => if written[position] { item.bits[i] = true }
-        :write_once => if not item.spent.has(i) {
-          item.bits[i] = written[position]
-          _ = item.spent.add(i)
-        }
-        :read_only | :constant | :hidden | :clear_on_read => {}
-      }
+      offered[i] = written[position]
+      if not is_locked { item.write_bit(i, written[position]) }
+    }
+
+    if is_forbidden(item.field, offered) or is_forbidden(item.field, item.bits) {
+      fail :forbidden_value
     }
   }
 
+  @fields = fields
   @visible(address, size)
 }
 
 pub fn Model.set(edit self, index: Int, value: u64) fails InvalidValue {
   edit item = @fields[index]
-  if item.field.access is :constant { fail :fixed }
+  if item.field.access is :constant | :reserved { fail :fixed }
   bits = bits_of(value, item.field.width)
   if number_of(bits) != value { fail :too_wide }
+  if is_forbidden(item.field, bits) { fail :forbidden }
   item.bits = bits
 }

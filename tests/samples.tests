@@ -1,5 +1,5 @@
 // Random layouts, and random things to do with them.
-import guestregs { Access, Field, Register }
+import guestregs { Access, Allowed, Field, Register }
 import random { Rng }
 
 // Two neighbors, one a little way off, and two that are far apart.
@@ -61,7 +61,19 @@ fn sample_fields(edit rng: Rng, bit_count: Int) -> List<Field> {
 
 fn sample_field(edit rng: Rng, name: Str, bit: Int, width: Int) -> Field {
   access = pick(edit rng, Access.all)
-  Field { name, bit, width, access, reset: sample_bits(edit rng, width) }
+  reset = if access is :reserved { 0 } else { sample_bits(edit rng, width) }
+  is_limited = access is :read_write | :write_once and rng.chance(0.5)
+  allowed = if is_limited { sample_limit(edit rng, width, reset) } else { Allowed.any }
+  Field { name, bit, width, access, reset, allowed }
+}
+
+fn sample_limit(edit rng: Rng, width: Int, reset: u64) -> Allowed {
+  values = List.filled_by(rng.below(8), _ => sample_bits(edit rng, width))
+  match rng.below(3) {
+    0 => :one_of(values + [reset])
+    1 => :except(values.filter(value => value != reset))
+    else => :between(min(reset, rng.next() >> (64 - width)), max(reset, rng.next() >> (64 - width)))
+  }
 }
 
 // A number of at most `width` bits, which is often all zeros, all ones or mostly zeros.
