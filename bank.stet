@@ -28,7 +28,20 @@ pub type Outcome {
   // The accessed bytes as the guest sees them, with the first in the lowest bits. For a write, this
   // is what they hold afterward.
   pub readonly value: u64,
+  word: Size,
+  events: u64,
 }
+
+pub fn Outcome.has_events(self) -> Bool { @events != 0 }
+
+pub fn Outcome.triggered(self, field: FieldId) -> Bool { @event_bits(field) != 0 }
+
+// The bits of a field that triggered its event, counted from the field's own lowest bit.
+pub fn Outcome.event_bits(self, field: FieldId) -> u64 {
+  if field.word == @word { field.span.extract(@events) } else { 0 }
+}
+
+pub data Event { path: Text, bits: u64 }
 
 pub type Bank { pub readonly layout: Layout, cells: List<Cell> }
 
@@ -47,17 +60,19 @@ pub fn Bank.read(edit self, address: u64, size: Int) -> Outcome fails Fault {
   (index, bytes) = @locate(address, size)
   word = @layout.words()[index]
   before = @cells[index]
-  @cells[index] = word.read(before, bytes.mask)
-  Outcome { value: bytes.extract(word.visible(before)) }
+  effect = word.read(before, bytes.mask)
+  @cells[index] = effect.cell
+  Outcome { value: bytes.extract(word.visible(before)), word: index, events: effect.events }
 }
 
 // The guest writes the lowest `size` bytes of `value`.
 pub fn Bank.write(edit self, address: u64, size: Int, value: u64) -> Outcome fails Fault {
   (index, bytes) = @locate(address, size)
   word = @layout.words()[index]
-  @cells[index] = word.write(@cells[index], bytes.mask, bytes.place(value), word.locked(@cells))
+  effect = word.write(@cells[index], bytes.mask, bytes.place(value), word.locked(@cells))
     else fail :forbidden_value
-  Outcome { value: bytes.extract(word.visible(@cells[index])) }
+  @cells[index] = effect.cell
+  Outcome { value: bytes.extract(word.visible(effect.cell)), word: index, events: effect.events }
 }
 
 fn Bank.locate(self, address: u64, size: Int) -> (Size, Span) fails Fault {
@@ -67,6 +82,15 @@ fn Bank.locate(self, address: u64, size: Int) -> (Size, Span) fails Fault {
   (index, bytes)
 }
 
+// Lists the events of one of this bank's outcomes, in the order that their fields were described.
+// This allocates, and `Outcome.triggered` doesn't.
+pub fn Bank.events(self, outcome: Outcome) -> List<Event> {
+  @layout.words()[outcome.word].slots.filter_map(slot => {
+    bits = slot.span.extract(outcome.events)
+    if bits != 0 { Event { path: slot.path, bits } } else { none }
+  })
+}
+
 // The host reads a field, even a hidden one, with no side effects.
 pub fn Bank.get(self, field: FieldId) -> u64 {
   require @layout.has(field)
@@ -74,7 +98,7 @@ pub fn Bank.get(self, field: FieldId) -> u64 {
   field.span.extract(@cells[field.word].bits)
 }
 
-// The host changes a field, even one that the guest can't.
+// The host changes a field, even one that the guest can't. This triggers no event.
 pub fn Bank.set(edit self, field: FieldId, value: u64) fails InvalidValue {
   require @layout.has(field)
 

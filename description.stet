@@ -16,6 +16,15 @@ pub table Access     | is_readable: Bool | is_settable_by_host: Bool {
 // The values that a field may hold. All others are forbidden. `between` includes both of its ends.
 pub type Allowed = any | between(u64, u64) | one_of(List<u64>) | except(List<u64>)
 
+// Which of the guest's accesses a field reports to the host, and which of its bits the event has.
+// A write doesn't count for bits that are locked, or that are write-once and already written.
+pub type Trigger =
+  | on_read    // The bits that were read.
+  | on_write   // The bits that were written, even if the field doesn't store them.
+  | on_access  // Both of those.
+  | on_one     // The bits that a one was written to. On a constant, this makes a doorbell.
+  | on_change  // The bits that a read or a write changed.
+
 // A run of bits in a register. Bit 0 is the lowest bit of the register's first byte.
 pub data Field {
   name: Text,
@@ -31,6 +40,7 @@ pub data Field {
   // The path of a field in any register, such as "control.lock". While that one isn't zero, this
   // one ignores the guest's writes.
   locked_by: Text? = none,
+  trigger: Trigger? = none,
 }
 
 // A little-endian register of `size` bytes. Bits that aren't in a field read as zero, and ignore

@@ -11,6 +11,7 @@ import ./layout
 
 pub type Access = description.Access
 pub type Allowed = description.Allowed
+pub type Trigger = description.Trigger
 pub type Field = description.Field
 pub type Register = description.Register
 
@@ -21,5 +22,6 @@ pub type Flaw = layout.Flaw
 
 pub type Bank = bank.Bank
 pub type Outcome = bank.Outcome
+pub type Event = bank.Event
 pub type Fault = bank.Fault
 pub type InvalidValue = bank.InvalidValue

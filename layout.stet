@@ -125,7 +125,15 @@ fn slot_for(register: Register, bytes: Span, field: Field) -> Slot {
 
   span = Span.of_bits(bytes.shift + field.bit, field.width)
   limit = limit_for(name, span, field)
-  slot = Slot { path: name, span, access: field.access, reset: field.reset, limit }
+  slot = Slot {
+    path: name,
+    span,
+    access: field.access,
+    reset: field.reset,
+    limit,
+    trigger: field.trigger,
+  }
+
   if not slot.can_hold(field.reset) { fail InvalidLayout { name, flaw: :bad_reset } }
   slot
 }

@@ -1,6 +1,6 @@
 // Registers are compiled in aligned words of eight bytes, so an access takes the same few
 // operations whether it covers part of a register, all of one or several small ones.
-import ./description { Access }
+import ./description { Access, Trigger }
 import ./value_set { ValueSet }
 
 pub type Shift = Int where 0 <= it < 64
@@ -30,7 +30,14 @@ pub fn Span.replace(self, bits: u64, value: u64) -> u64 { (bits & ~@mask) | @pla
 pub fn Span.fits(self, value: u64) -> Bool { value <= @mask >> @shift }
 
 // A field at its position in a word.
-pub data Slot { path: Text, span: Span, access: Access, reset: u64, limit: ValueSet? }
+pub data Slot {
+  path: Text,
+  span: Span,
+  access: Access,
+  reset: u64,
+  limit: ValueSet?,
+  trigger: Trigger?,
+}
 
 pub fn Slot.can_hold(self, value: u64) -> Bool {
   if @access is :reserved { return value == 0 }
@@ -41,6 +48,9 @@ type Limit { span: Span, values: ValueSet }
 
 // One guest's state of a word. `spent` has the write-once bits that the guest has written.
 pub data Cell { bits: u64, spent: u64 }
+
+// The state after an access, and the bits that triggered events.
+pub data Effect { cell: Cell, events: u64 }
 
 // While any of the `key` bits of the word at `key_word` is set, the `guarded` bits ignore writes.
 pub data Lock { key_word: Size, key: u64, guarded: u64 }
@@ -57,6 +67,10 @@ pub type Word {
   cleared_by_read: u64 = 0,
   write_once: u64 = 0,
   reserved: u64 = 0,
+  on_read: u64 = 0,
+  on_write: u64 = 0,
+  on_one: u64 = 0,
+  on_change: u64 = 0,
   limits: List<Limit> = [],
   locks: List<Lock> = [],
 }
@@ -90,9 +104,23 @@ pub fn Word.add_field(edit self, take slot: Slot) -> Bool {
     :read_only | :constant | :hidden => {}
   }
 
+  if slot.trigger is some(trigger) { @add_trigger(trigger, mask) }
   if slot.limit is some(values) { @limits.push(Limit { span: slot.span, values }) }
   @slots.push(slot)
   true
+}
+
+fn Word.add_trigger(edit self, trigger: Trigger, mask: u64) {
+  match trigger {
+    :on_read => @on_read |= mask
+    :on_write => @on_write |= mask
+    :on_access => {
+      @on_read |= mask
+      @on_write |= mask
+    }
+    :on_one => @on_one |= mask
+    :on_change => @on_change |= mask
+  }
 }
 
 // Fields that have the same key share an entry, so that a write tests each key once.
@@ -118,13 +146,17 @@ pub fn Word.reset_cell(self) -> Cell { Cell { bits: @reset, spent: 0 } }
 // The bits that the guest would read.
 pub fn Word.visible(self, cell: Cell) -> u64 { cell.bits & @readable }
 
-// Returns the state after a read of the bytes in `touched`.
-pub fn Word.read(self, cell: Cell, touched: u64) -> Cell {
-  Cell { ..cell, bits: cell.bits & ~(touched & @cleared_by_read) }
+// A read of the bytes in `touched`.
+pub fn Word.read(self, cell: Cell, touched: u64) -> Effect {
+  cleared = cell.bits & touched & @cleared_by_read
+  Effect {
+    cell: Cell { ..cell, bits: cell.bits ^ cleared },
+    events: (touched & @on_read) | (cleared & @on_change),
+  }
 }
 
-// Returns the state after a write of `data` to the bytes in `touched`, or none if it's forbidden.
-pub fn Word.write(self, cell: Cell, touched: u64, data: u64, locked: u64) -> Cell? {
+// A write of `data` to the bytes in `touched`. Returns none if it contains a forbidden value.
+pub fn Word.write(self, cell: Cell, touched: u64, data: u64, locked: u64) -> Effect? {
   if data & touched & @reserved != 0 { return none }
   open = touched & ~(cell.spent | locked)
   ones = data & open
@@ -136,7 +168,10 @@ pub fn Word.write(self, cell: Cell, touched: u64, data: u64, locked: u64) -> Cel
   offered = (cell.bits & ~touched) | (data & touched)
   if not @meets_limits(offered, touched) { return none }
   if open != touched and not @meets_limits(bits, touched) { return none }
-  Cell { bits, spent: cell.spent | (open & @write_once) }
+  Effect {
+    cell: Cell { bits, spent: cell.spent | (open & @write_once) },
+    events: (open & @on_write) | (ones & @on_one) | ((bits ^ cell.bits) & @on_change),
+  }
 }
 
 fn Word.meets_limits(self, bits: u64, touched: u64) -> Bool {

@@ -1,18 +1,25 @@
 import guestregs { Bank, Fault, InvalidValue, Layout, Outcome }
 import random { Rng }
 import ./helpers { id }
-import ./model { Model, number_of }
+import ./model { Model, Reply, number_of }
 import ./samples { sample_bits, sample_bytes, sample_registers }
 
-type Answer = accepted(u64) | rejected(Fault)
+type Answer = accepted(Reply) | rejected(Fault)
 
-fn real_answer(access: fn() -> Outcome fails Fault) -> Answer {
-  outcome = access() catch fault { return :rejected(fault) }
-  :accepted(outcome.value)
+fn answer(access: fn() -> Reply fails Fault) -> Answer {
+  :accepted(access() catch fault { return :rejected(fault) })
 }
 
-fn model_answer(access: fn() -> u64 fails Fault) -> Answer {
-  :accepted(access() catch fault { return :rejected(fault) })
+// Also checks that the ways of asking about events agree with each other.
+fn reply_of(outcome: Outcome, bank: Bank, model: Model) -> Reply {
+  events = bank.events(outcome)
+  expect outcome.has_events() == not events.is_empty()
+  for item in model.fields {
+    bits = events.first_where(event => event.path == item.path)?.bits else 0
+    expect outcome.event_bits(id(bank, item.path)) == bits
+  }
+
+  Reply { value: outcome.value, events }
 }
 
 fn refusal(change: fn() fails InvalidValue) -> InvalidValue? {
@@ -23,12 +30,12 @@ fn refusal(change: fn() fails InvalidValue) -> InvalidValue? {
 fn compare_guest_access(edit rng: Rng, edit bank: Bank, edit model: Model) {
   (address, size) = sample_bytes(edit rng)
   if rng.chance(0.3) {
-    real = real_answer(() => bank.read(address, size))
-    expect real == model_answer(() => model.read(address, size))
+    real = answer(() => reply_of(bank.read(address, size), bank, model))
+    expect real == answer(() => model.read(address, size))
   } else {
     value = sample_bits(edit rng, 64)
-    real = real_answer(() => bank.write(address, size, value))
-    expect real == model_answer(() => model.write(address, size, value))
+    real = answer(() => reply_of(bank.write(address, size, value), bank, model))
+    expect real == answer(() => model.write(address, size, value))
   }
 }
 

@@ -1,6 +1,6 @@
 // A slow, plain version of a Bank. It works from the descriptions a bit at a time, and uses no
 // masks and none of the package's code.
-import guestregs { Fault, Field, InvalidValue, Register }
+import guestregs { Event, Fault, Field, InvalidValue, Register }
 
 pub data ModelField {
   path: Text,
@@ -68,15 +68,35 @@ fn Model.is_locked(self, field: Field) -> Bool {
   field.locked_by is some(key) and @fields.any(item => item.path == key and item.bits.has(true))
 }
 
-pub fn Model.read(edit self, address: u64, size: Int) -> u64 fails Fault {
+pub data Reply { value: u64, events: List<Event> }
+
+fn ModelField.report(self, fired: [Bool], edit events: List<Event>) {
+  if fired.has(true) { events.push(Event { path: @path, bits: number_of(fired) }) }
+}
+
+// Returns whether the bit triggers an event.
+fn ModelField.read_bit(edit self, i: Int) -> Bool {
+  before = @bits[i]
+  if @field.access is :clear_on_read { @bits[i] = false }
+  trigger = @field.trigger else return false
+  match trigger {
+    :on_read | :on_access => true
+    :on_change => @bits[i] != before
+    :on_write | :on_one => false
+  }
+}
+
+pub fn Model.read(edit self, address: u64, size: Int) -> Reply fails Fault {
   @check_bytes(address, size)
   value = @visible(address, size)
+  var events = List<Event>()
   for edit item in @fields {
-    if item.field.access is not :clear_on_read { continue }
-    for (i, _) in item.touched(address, size) { item.bits[i] = false }
+    var fired = List.filled(item.field.width, false)
+    for (i, _) in item.touched(address, size) { fired[i] = item.read_bit(i) }
+    item.report(fired, edit events)
   }
 
-  value
+  Reply { value, events }
 }
 
 fn is_forbidden(field: Field, bits: [Bool]) -> Bool {
@@ -90,38 +110,51 @@ fn is_forbidden(field: Field, bits: [Bool]) -> Bool {
   }
 }
 
-fn ModelField.write_bit(edit self, i: Int, is_one: Bool) {
+// Returns whether the bit triggers an event.
+fn ModelField.write_bit(edit self, i: Int, is_one: Bool) -> Bool {
+  if @spent.has(i) { return false }
+  before = @bits[i]
   match @field.access {
     :read_write => @bits[i] = is_one
     :write_one_to_clear => if is_one { @bits[i] = false }
     :write_one_to_set => if is_one { @bits[i] = true }
-    :write_once => if not @spent.has(i) {
+    :write_once => {
       @bits[i] = is_one
       _ = @spent.add(i)
     }
     :read_only | :constant | :hidden | :clear_on_read | :reserved => {}
   }
+
+  trigger = @field.trigger else return false
+  match trigger {
+    :on_write | :on_access => true
+    :on_one => is_one
+    :on_change => @bits[i] != before
+    :on_read => false
+  }
 }
 
-pub fn Model.write(edit self, address: u64, size: Int, value: u64) -> u64 fails Fault {
+pub fn Model.write(edit self, address: u64, size: Int, value: u64) -> Reply fails Fault {
   @check_bytes(address, size)
   written = bits_of(value, 64)
-  var fields = @fields
+  var fields = @fields, events = List<Event>()
   for edit item in fields {
     is_locked = @is_locked(item.field)
-    var offered = copy item.bits
+    var offered = copy item.bits, fired = List.filled(item.field.width, false)
     for (i, position) in item.touched(address, size) {
       offered[i] = written[position]
-      if not is_locked { item.write_bit(i, written[position]) }
+      if not is_locked { fired[i] = item.write_bit(i, written[position]) }
     }
 
     if is_forbidden(item.field, offered) or is_forbidden(item.field, item.bits) {
       fail :forbidden_value
     }
+
+    item.report(fired, edit events)
   }
 
   @fields = fields
-  @visible(address, size)
+  Reply { value: @visible(address, size), events }
 }
 
 pub fn Model.set(edit self, index: Int, value: u64) fails InvalidValue {

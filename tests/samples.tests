@@ -1,5 +1,5 @@
 // Random layouts, and random things to do with them.
-import guestregs { Access, Allowed, Field, Register }
+import guestregs { Access, Allowed, Field, Register, Trigger }
 import random { Rng }
 
 // Two neighbors, one a little way off, and two that are far apart.
@@ -64,7 +64,8 @@ fn sample_field(edit rng: Rng, name: Str, bit: Int, width: Int) -> Field {
   reset = if access is :reserved { 0 } else { sample_bits(edit rng, width) }
   is_limited = access is :read_write | :write_once and rng.chance(0.5)
   allowed = if is_limited { sample_limit(edit rng, width, reset) } else { Allowed.any }
-  Field { name, bit, width, access, reset, allowed }
+  trigger = if rng.chance(0.6) { rng.choice(Trigger.all) } else { none }
+  Field { name, bit, width, access, reset, allowed, trigger }
 }
 
 fn sample_limit(edit rng: Rng, width: Int, reset: u64) -> Allowed {

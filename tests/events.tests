@@ -1,0 +1,56 @@
+import guestregs { Event, Field }
+import ./helpers { bank_of, id }
+
+test "a doorbell reports the ones that were written, and stores nothing" {
+  var bank =
+    bank_of([Field { name: "ring", bit: 4, width: 8, access: :constant, trigger: :on_one }])
+  outcome = bank.write(0, 2, 0x815f)
+  expect outcome.value == 0 and outcome.event_bits(id(bank, "r.ring")) == 0x15
+  expect not bank.write(0, 2, 0xf00f).has_events()
+}
+
+test "a change reports just the bits that changed" {
+  var bank = bank_of([
+    Field {
+      name: "pending",
+      bit: 0,
+      width: 4,
+      access: :write_one_to_clear,
+      reset: 6,
+      trigger: :on_change,
+    },
+    Field {
+      name: "errors",
+      bit: 4,
+      width: 4,
+      access: :clear_on_read,
+      reset: 9,
+      trigger: :on_change,
+    },
+  ])
+
+  written = bank.write(0, 1, 0xf3)
+  expect bank.events(written) == [Event { path: "r.pending", bits: 2 }]
+  first_read = bank.read(0, 1)
+  expect bank.events(first_read) == [Event { path: "r.errors", bits: 9 }]
+  expect not bank.write(0, 1, 0xf3).has_events() and not bank.read(0, 1).has_events()
+}
+
+test "a partial access triggers nothing in the bytes that it doesn't touch" {
+  var bank =
+    bank_of([Field { name: "port", bit: 8, width: 16, access: :read_write, trigger: :on_access }])
+
+  expect not bank.read(0, 1).has_events() and not bank.write(3, 4, 0).has_events()
+  expect bank.read(0, 2).event_bits(id(bank, "r.port")) == 0x00ff
+  expect bank.write(2, 2, 0).event_bits(id(bank, "r.port")) == 0xff00
+}
+
+test "a locked doorbell doesn't ring" {
+  var bank = bank_of([
+    Field { name: "ring", bit: 0, access: :constant, trigger: :on_one, locked_by: "r.lock" },
+    Field { name: "lock", bit: 1, access: :write_one_to_set },
+  ])
+
+  expect bank.write(0, 1, 3).triggered(id(bank, "r.ring"))
+  expect not bank.write(0, 1, 1).triggered(id(bank, "r.ring"))
+}
