@@ -103,7 +103,7 @@ pub fn Bank.set(edit self, field: FieldId, value: u64) fails InvalidValue {
   require @layout.has(field)
 
   slot = @layout.slot(field)
-  if not slot.access.is_settable_by_host { fail :fixed }
+  if not slot.field.access.is_settable_by_host { fail :fixed }
   if not slot.span.fits(value) { fail :too_wide }
   if not slot.can_hold(value) { fail :forbidden }
   edit cell = @cells[field.word]

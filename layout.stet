@@ -104,7 +104,7 @@ fn Tables.add_lock(edit self, name: Str, key_path: Str) {
   key = @fields.get(key_path) else fail InvalidLayout { name, flaw: :bad_lock }
 
   // A guest could learn a hidden key by seeing whether its writes are ignored.
-  if not @words[key.word].slots[key.slot].access.is_readable {
+  if not @words[key.word].slots[key.slot].field.access.is_readable {
     fail InvalidLayout { name, flaw: :bad_lock }
   }
 
@@ -124,16 +124,7 @@ fn slot_for(register: Register, bytes: Span, field: Field) -> Slot {
   }
 
   span = Span.of_bits(bytes.shift + field.bit, field.width)
-  limit = limit_for(name, span, field)
-  slot = Slot {
-    path: name,
-    span,
-    access: field.access,
-    reset: field.reset,
-    limit,
-    trigger: field.trigger,
-  }
-
+  slot = Slot { path: name, field, span, limit: limit_for(name, span, field) }
   if not slot.can_hold(field.reset) { fail InvalidLayout { name, flaw: :bad_reset } }
   slot
 }

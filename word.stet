@@ -1,6 +1,6 @@
 // Registers are compiled in aligned words of eight bytes, so an access takes the same few
 // operations whether it covers part of a register, all of one or several small ones.
-import ./description { Access, Trigger }
+import ./description { Field, Trigger }
 import ./value_set { ValueSet }
 
 pub type Shift = Int where 0 <= it < 64
@@ -30,17 +30,10 @@ pub fn Span.replace(self, bits: u64, value: u64) -> u64 { (bits & ~@mask) | @pla
 pub fn Span.fits(self, value: u64) -> Bool { value <= @mask >> @shift }
 
 // A field at its position in a word.
-pub data Slot {
-  path: Text,
-  span: Span,
-  access: Access,
-  reset: u64,
-  limit: ValueSet?,
-  trigger: Trigger?,
-}
+pub data Slot { path: Text, field: Field, span: Span, limit: ValueSet? }
 
 pub fn Slot.can_hold(self, value: u64) -> Bool {
-  if @access is :reserved { return value == 0 }
+  if @field.access is :reserved { return value == 0 }
   @span.fits(value) and (@limit?.has(value) else true)
 }
 
@@ -89,9 +82,9 @@ pub fn Word.add_field(edit self, take slot: Slot) -> Bool {
   mask = slot.span.mask
   if @occupied & mask != 0 { return false }
   @occupied |= mask
-  @reset |= slot.span.place(slot.reset)
-  if slot.access.is_readable { @readable |= mask }
-  match slot.access {
+  @reset |= slot.span.place(slot.field.reset)
+  if slot.field.access.is_readable { @readable |= mask }
+  match slot.field.access {
     :read_write => @stored |= mask
     :write_one_to_clear => @cleared_by_one |= mask
     :write_one_to_set => @set_by_one |= mask
@@ -104,7 +97,7 @@ pub fn Word.add_field(edit self, take slot: Slot) -> Bool {
     :read_only | :constant | :hidden => {}
   }
 
-  if slot.trigger is some(trigger) { @add_trigger(trigger, mask) }
+  if slot.field.trigger is some(trigger) { @add_trigger(trigger, mask) }
   if slot.limit is some(values) { @limits.push(Limit { span: slot.span, values }) }
   @slots.push(slot)
   true
