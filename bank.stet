@@ -1,5 +1,6 @@
 // One guest's registers, as the guest and the host each use them.
 import ./layout { FieldId, Layout }
+import ./snapshot { Incompatible, Snapshot }
 import ./word { Cell, Span }
 
 // Why a guest's access was rejected. A rejected access has no effect.
@@ -108,4 +109,11 @@ pub fn Bank.set(edit self, field: FieldId, value: u64) fails InvalidValue {
   if not slot.can_hold(value) { fail :forbidden }
   edit cell = @cells[field.word]
   cell.bits = slot.span.replace(cell.bits, value)
+}
+
+pub fn Bank.save(self) -> Snapshot { snapshot.capture(@layout, @cells) }
+
+// Takes on a state that any host saved. If this layout can't take all of it, nothing changes.
+pub fn Bank.restore(edit self, saved: Snapshot) fails Incompatible {
+  @cells = saved.cells_for(@layout)
 }

@@ -8,6 +8,7 @@ pub module
 import ./bank
 import ./description
 import ./layout
+import ./snapshot
 
 pub type Access = description.Access
 pub type Allowed = description.Allowed
@@ -25,3 +26,10 @@ pub type Outcome = bank.Outcome
 pub type Event = bank.Event
 pub type Fault = bank.Fault
 pub type InvalidValue = bank.InvalidValue
+
+pub type Snapshot = snapshot.Snapshot
+pub type SavedRegister = snapshot.SavedRegister
+pub type SavedField = snapshot.SavedField
+pub type Mismatch = snapshot.Mismatch
+pub type Difference = snapshot.Difference
+pub type Incompatible = snapshot.Incompatible

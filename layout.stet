@@ -57,6 +57,8 @@ pub fn Layout.field(self, path: Str) -> FieldId? { try @tables.fields.get(path) 
 
 internal fn Layout.words(self) -> [Word] { @tables.words }
 
+internal fn Layout.registers(self) -> read Map<Text, Register> { @tables.registers }
+
 // Returns the index of the word that holds an address, if any register lies in that word.
 internal fn Layout.find_word(self, address: u64) -> Size? {
   try @tables.word_indexes.get(address >> 3)

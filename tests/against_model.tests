@@ -1,4 +1,5 @@
-import guestregs { Bank, Fault, InvalidValue, Layout, Outcome }
+import bytes
+import guestregs { Bank, Fault, InvalidValue, Layout, Outcome, Register, Snapshot }
 import random { Rng }
 import ./helpers { id }
 import ./model { Model, Reply, number_of }
@@ -19,7 +20,7 @@ fn reply_of(outcome: Outcome, bank: Bank, model: Model) -> Reply {
     expect outcome.event_bits(id(bank, item.path)) == bits
   }
 
-  Reply { value: outcome.value, events }
+  Reply { value: outcome.value, events: events.sorted_by(event => event.path) }
 }
 
 fn refusal(change: fn() fails InvalidValue) -> InvalidValue? {
@@ -48,6 +49,15 @@ fn compare_host_change(edit rng: Rng, edit bank: Bank, edit model: Model) {
   expect real == refusal(() => model.set(index, value))
 }
 
+// The other host describes the same fields, but the order of its registers may differ. The model
+// carries on as it was, since the guest shouldn't notice the move.
+fn migrated(bank: Bank, registers: [Register], edit rng: Rng) -> Bank {
+  saved = bytes.try_decode<Snapshot>(bytes.encode(bank.save())) else panic("it should read back")
+  var other = Bank.new(Layout.new(rng.sample(registers, registers.size)))
+  other.restore(saved)
+  other
+}
+
 test "a bank agrees with the plain model, on any layout" (seed: u64) {
   var rng = random.new(seed)
   registers = sample_registers(edit rng)
@@ -58,7 +68,8 @@ test "a bank agrees with the plain model, on any layout" (seed: u64) {
         bank.reset()
         model = Model.new(registers)
       }
-      1..=10 => compare_host_change(edit rng, edit bank, edit model)
+      1 => bank = migrated(bank, registers, edit rng)
+      2..=10 => compare_host_change(edit rng, edit bank, edit model)
       else => compare_guest_access(edit rng, edit bank, edit model)
     }
 

@@ -68,6 +68,7 @@ fn Model.is_locked(self, field: Field) -> Bool {
   field.locked_by is some(key) and @fields.any(item => item.path == key and item.bits.has(true))
 }
 
+// The events are sorted by path.
 pub data Reply { value: u64, events: List<Event> }
 
 fn ModelField.report(self, fired: [Bool], edit events: List<Event>) {
@@ -96,7 +97,7 @@ pub fn Model.read(edit self, address: u64, size: Int) -> Reply fails Fault {
     item.report(fired, edit events)
   }
 
-  Reply { value, events }
+  Reply { value, events: events.sorted_by(event => event.path) }
 }
 
 fn is_forbidden(field: Field, bits: [Bool]) -> Bool {
@@ -154,7 +155,7 @@ pub fn Model.write(edit self, address: u64, size: Int, value: u64) -> Reply fail
   }
 
   @fields = fields
-  Reply { value: @visible(address, size), events }
+  Reply { value: @visible(address, size), events: events.sorted_by(event => event.path) }
 }
 
 pub fn Model.set(edit self, index: Int, value: u64) fails InvalidValue {

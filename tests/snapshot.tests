@@ -1,0 +1,107 @@
+import bytes
+import guestregs { Bank, Difference, Field, Incompatible, Layout, Mismatch, Register, Snapshot }
+import ./helpers { bank_of, id }
+
+const mode = Field { name: "mode", bit: 0, width: 4, access: :read_write, reset: 9 }
+const version = Field { name: "version", bit: 8, width: 8, access: :constant, reset: 1 }
+const secret = Field { name: "secret", bit: 16, width: 8, access: :hidden, reset: 0x3f }
+const base = Field { name: "base", bit: 32, width: 16, access: :write_once }
+
+fn differences(source: [Field], target: [Field]) -> List<Difference> {
+  bank_of(source).save().mismatches(bank_of(target).layout).map(mismatch => mismatch.difference)
+}
+
+test "a guest can't get another go at a write-once field by moving" {
+  var source = bank_of([mode, base]), target = bank_of([base, mode])
+  _ = source.write(4, 1, 0)
+  target.restore(source.save())
+  expect target.write(4, 2, 0x5555).value == 0x5500
+}
+
+test "a field that the guest would find changed is a mismatch" {
+  expect differences([mode], [mode]) == []
+  expect differences([mode], []) == [:missing]
+  expect differences([mode], [Field { ..mode, bit: 1 }]) == [:moved]
+  expect differences([mode], [Field { ..mode, width: 5 }]) == [:moved]
+  expect differences([mode], [Field { ..mode, access: :read_only }]) == [:other_access]
+  expect differences([Field { ..mode, locked_by: "r.mode" }], [mode]) == [:other_lock]
+  expect differences([version], [Field { ..version, reset: 2 }]) == [:other_constant]
+  expect differences([mode], [Field { ..mode, reset: 0, allowed: :between(0, 8) }]) == [:bad_value]
+}
+
+test "a register has to keep its name, address and size" {
+  saved = bank_of([]).save()
+  (name, address, size, difference) = each(
+    ("other", u64(0), 8, Difference.missing),
+    ("r", u64(8), 8, Difference.moved),
+    ("r", u64(0), 4, Difference.moved),
+  )
+
+  layout = Layout.new([Register { name, address, size, fields: [] }])
+  expect saved.mismatches(layout) == [Mismatch { name: "r", difference }]
+}
+
+test "reset values, triggers and limits may differ, if the saved value is allowed" {
+  changed = Field { ..mode, reset: 3, trigger: :on_write, allowed: :one_of([3, 9]) }
+  var target = bank_of([changed])
+  target.restore(bank_of([mode]).save())
+  expect target.read(0, 1).value == 9
+}
+
+test "a hidden field can move, but can't be revealed or lose bits" {
+  var target = bank_of([Field { ..secret, bit: 50, width: 6, reset: 0 }])
+  target.restore(bank_of([secret]).save())
+  expect target.get(id(target, "r.secret")) == 0x3f
+  expect differences([secret], [Field { ..secret, width: 5, reset: 0 }]) == [:bad_value]
+  expect differences([secret], [Field { ..secret, access: :read_only }]) == [:other_access]
+}
+
+test "a newer layout can add a field that reads as zero, even in reserved bits" {
+  spare = Field { name: "spare", bit: 0, width: 64, access: :reserved }
+  expect differences([spare], [mode]) == [:new_bits]
+
+  var target = bank_of([base, secret])
+  _ = target.write(4, 2, 7)
+  target.restore(bank_of([spare]).save())
+  expect target.read(0, 8).value == 0 and target.get(id(target, "r.secret")) == 0x3f
+  expect target.write(4, 2, 8).value == 8
+}
+
+test "a refused restore lists every mismatch, and changes nothing" {
+  var target = bank_of([Field { ..mode, reset: 2 }, Field { ..version, reset: 2 }])
+  saved = bank_of([mode, version, secret]).save()
+  mismatches: List<Mismatch> = [
+    Mismatch { name: "r.version", difference: :other_constant },
+    Mismatch { name: "r.secret", difference: :missing },
+  ]
+
+  expect target.restore(saved) fails Incompatible(e) and e.mismatches == mismatches
+  expect target.read(0, 8).value == 0x0202
+  expect "{Incompatible { mismatches }}"
+    == "r.version is another constant in this layout; r.secret isn't in this layout"
+}
+
+test "a state that no guest could have been in is refused" {
+  bank = bank_of([mode, base])
+  var saved = bank.save()
+  edit fields = saved.registers[0].fields
+  match each(0..4) {
+    0 => fields[0].spent = 1
+    1 => fields[1].spent = 0x1_0000
+    2 => fields.push(copy fields[0])
+    else => saved.registers.push(bank_of([]).save().registers[0])
+  }
+
+  expect saved.mismatches(bank.layout).map(mismatch => mismatch.difference) == [:damaged]
+}
+
+test "a corrupt snapshot is refused, or restores just what it says" {
+  var bank = bank_of([mode, version, secret, base])
+  var encoded = bytes.encode(bank.save())
+  encoded[each(0..encoded.size)] ^= each(u8(1), 0x10)
+  saved = bytes.try_decode<Snapshot>(encoded) else return
+  bank.restore(saved) catch _ { return }
+  for field in saved.registers[0].fields {
+    expect bank.get(id(bank, "r.{field.name}")) == field.value
+  }
+}
