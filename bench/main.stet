@@ -1,0 +1,75 @@
+// Times each kind of access, and then a layout far larger than any real device's.
+import bytes
+import guestregs { Bank, Field, Layout, Register, Snapshot }
+import random
+
+const access_count = 20_000_000
+
+const plain_fields: List<Field> = [
+  Field { name: "scratch", bit: 0, width: 8, access: :read_write, trigger: :on_change },
+  Field { name: "pending", bit: 8, width: 8, access: :write_one_to_clear },
+  Field { name: "errors", bit: 16, width: 8, access: :clear_on_read },
+  Field { name: "status", bit: 24, width: 8, access: :read_only },
+  Field { name: "secret", bit: 32, width: 8, access: :hidden },
+]
+
+const guarded_fields: List<Field> = [
+  Field { name: "mode", bit: 40, width: 4, access: :read_write, allowed: :between(0, 15) },
+  Field { name: "base", bit: 48, width: 16, access: :read_write, locked_by: "r0.status" },
+]
+
+fn registers(count: Int, stride: u64, fields: [Field]) -> List<Register> {
+  List.filled_by(count, i => Register { name: "r{i}", address: u64(i) * stride, size: 8, fields })
+}
+
+// Makes whole and partial accesses to 64 registers, in a random order.
+fn time_accesses(
+  title: Str,
+  stride: u64,
+  fields: [Field],
+  access: fn(edit Bank, u64, Int, u64) -> u64,
+) {
+  var bank = Bank.new(Layout.new(registers(64, stride, fields))), rng = random.new(1)
+  plan = List.filled_by(4000, _ => {
+    size = 1 << rng.below(4)
+    (u64(rng.below(64)) * stride + u64(size * rng.below(8 / size)), size, rng.next())
+  })
+
+  var checksum = u64(0)
+  start = Clock.monotonic()
+  for _ in 0..access_count / plan.size {
+    for (address, size, value) in plan { checksum +%= access(edit bank, address, size, value) }
+  }
+
+  nanoseconds = (Clock.monotonic() - start).float_seconds() * 1e9 / F64(access_count)
+  Console.print("{title.pad_end(36)}{nanoseconds.to_fixed(1)} ns  (checksum {checksum.hex(16)})")
+}
+
+fn read(edit bank: Bank, address: u64, size: Int, _value: u64) -> u64 {
+  outcome = bank.read(address, size) catch fault { panic("{fault}") }
+  outcome.value +% u64(Int(outcome.has_events()))
+}
+
+fn write(edit bank: Bank, address: u64, size: Int, value: u64) -> u64 {
+  outcome = bank.write(address, size, value) catch fault { panic("{fault}") }
+  outcome.value +% u64(Int(outcome.has_events()))
+}
+
+fn time_large_layout() {
+  described = registers(100_000, 4096, plain_fields + guarded_fields)
+  start = Clock.monotonic()
+  var bank = Bank.new(Layout.new(described))
+  compiled = Clock.monotonic()
+  encoded = bytes.encode(bank.save())
+  bank.restore(bytes.try_decode<Snapshot>(encoded) else panic("it should read back"))
+  Console.print("compile {described.size} registers: {compiled - start}")
+  Console.print("save and restore them, in {encoded.size} bytes: {Clock.monotonic() - compiled}")
+}
+
+fn main() {
+  time_accesses("read", 8, plain_fields, read)
+  time_accesses("write", 8, plain_fields, write)
+  time_accesses("write, with a limit and a lock", 8, plain_fields + guarded_fields, write)
+  time_accesses("write, to registers 1 GiB apart", 1 << 30, plain_fields, write)
+  time_large_layout()
+}
