@@ -1,5 +1,6 @@
 // Checks a host's descriptions, and compiles them into words.
 import ./description { Field, Register, path_of }
+import ./directory { Directory }
 import ./value_set { ValueSet }
 import ./word { Lock, Slot, Span, Word }
 
@@ -30,7 +31,7 @@ pub FieldId is Equal
 
 type Tables {
   words: List<Word> = [],
-  word_indexes: Map<u64, Size> = Map(),  // The key is an address divided by 8.
+  directory: Directory = Directory.new(Map()),
   registers: Map<Text, Register> = Map(),
   fields: Map<Text, FieldId> = Map(),
 }
@@ -39,8 +40,9 @@ type Tables {
 pub type Layout { tables: Frozen<Tables> }
 
 pub fn Layout.new(registers: [Register]) -> Layout fails InvalidLayout {
-  var tables = Tables {}
-  for register in registers { tables.add_register(register) }
+  var tables = Tables {}, word_indexes = Map<u64, Size>()
+  for register in registers { tables.add_register(register, edit word_indexes) }
+  tables.directory = Directory.new(word_indexes)
 
   // Locks come last, since a field may be described before the one that locks it.
   for register in registers {
@@ -60,9 +62,7 @@ internal fn Layout.words(self) -> [Word] { @tables.words }
 internal fn Layout.registers(self) -> read Map<Text, Register> { @tables.registers }
 
 // Returns the index of the word that holds an address, if any register lies in that word.
-internal fn Layout.find_word(self, address: u64) -> Size? {
-  try @tables.word_indexes.get(address >> 3)
-}
+internal fn Layout.find_word(self, address: u64) -> Size? { @tables.directory.find(address >> 3) }
 
 // Whether an id stands for exactly the bits of one of this layout's fields.
 pub fn Layout.has(self, field: FieldId) -> Bool {
@@ -80,14 +80,14 @@ internal fn Layout.slot(self, field: FieldId) -> read Slot {
 
 fn is_name(name: Str) -> Bool { not name.is_empty() and not name.has('.') }
 
-fn Tables.add_register(edit self, register: Register) {
+fn Tables.add_register(edit self, register: Register, edit word_indexes: Map<u64, Size>) {
   name = register.name
   if not is_name(name) { fail InvalidLayout { name, flaw: :bad_name } }
   if @registers.has(name) { fail InvalidLayout { name, flaw: :duplicate_name } }
   bytes = Span.of_bytes(register.address, register.size)
     else fail InvalidLayout { name, flaw: :bad_bytes }
 
-  word = @word_indexes.get_or_insert(register.address >> 3, @words.size)
+  word = word_indexes.get_or_insert(register.address >> 3, @words.size)
   if word == @words.size { @words.push(Word.new()) }
   if not @words[word].add_register(bytes) { fail InvalidLayout { name, flaw: :overlap } }
   for field in register.fields { @add_field(word, slot_for(register, bytes, field)) }

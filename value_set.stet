@@ -1,4 +1,5 @@
 // A field's allowed values, in a form that's quick to test.
+import hint
 import ./description { Allowed }
 
 // Most limited fields are narrow, so `small` has a bit for each allowed value below 64. Larger
@@ -20,6 +21,7 @@ pub fn ValueSet.has(self, value: u64) -> Bool {
 }
 
 fn search(allowed: Allowed, value: u64) -> Bool {
+  hint.no_inline()  // A copy of this in each write would crowd out the usual path.
   match allowed {
     :any => true
     :between(low, high) => low <= value <= high
