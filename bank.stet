@@ -45,6 +45,7 @@ pub fn Outcome.event_bits(self, field: FieldId) -> u64 {
 pub data Event { path: Text, bits: u64 }
 
 pub type Bank { pub readonly layout: Layout, cells: List<Cell> }
+  claim @cells.size == @layout.words().size
 
 // Starts each field at its reset value.
 pub fn Bank.new(take layout: Layout) -> Bank {
@@ -58,22 +59,28 @@ pub fn Bank.reset(edit self) {
 
 // The guest reads `size` bytes.
 pub fn Bank.read(edit self, address: u64, size: Int) -> Outcome fails Fault {
+  claim @keeps_host_bits(old self)
+  claim if succeeds { @shows_nothing_hidden(address, result.value) }
+
   (index, bytes) = @locate(address, size)
   word = @layout.words()[index]
   before = @cells[index]
   effect = word.read(before, bytes.mask)
   @cells[index] = effect.cell
-  Outcome { value: bytes.extract(word.visible(before)), word: index, events: effect.events }
+  Outcome { value: word.visible(before, bytes), word: index, events: effect.events }
 }
 
 // The guest writes the lowest `size` bytes of `value`.
 pub fn Bank.write(edit self, address: u64, size: Int, value: u64) -> Outcome fails Fault {
+  claim @keeps_host_bits(old self)
+  claim if succeeds { @shows_nothing_hidden(address, result.value) }
+
   (index, bytes) = @locate(address, size)
   word = @layout.words()[index]
   effect = word.write(@cells[index], bytes.mask, bytes.place(value), word.locked(@cells))
     else fail :forbidden_value
   @cells[index] = effect.cell
-  Outcome { value: bytes.extract(word.visible(effect.cell)), word: index, events: effect.events }
+  Outcome { value: word.visible(effect.cell, bytes), word: index, events: effect.events }
 }
 
 fn Bank.locate(self, address: u64, size: Int) -> (Size, Span) fails Fault {
@@ -116,4 +123,21 @@ pub fn Bank.save(self) -> Snapshot { snapshot.capture(@layout, @cells) }
 // Takes on a state that any host saved. If this layout can't take all of it, nothing changes.
 pub fn Bank.restore(edit self, saved: Snapshot) fails Incompatible {
   @cells = saved.cells_for(@layout)
+}
+
+// The claims above are written in terms of these definitions, which are never compiled.
+
+spec fn Bank.keeps_host_bits(self, before: Bank) -> Bool {
+  identical(@layout, before.layout) and every index, word in @layout.words() {
+    word.keeps_host_bits(before.cells[index], @cells[index])
+  }
+}
+
+// Whether a value, which starts at this address, is zero wherever a hidden field lies.
+spec fn Bank.shows_nothing_hidden(self, address: u64, value: u64) -> Bool {
+  @layout.find_word(address) is some(index)
+    and index < @layout.words().size
+    and every slot in @layout.words()[index].slots {
+      if slot.is_hidden() { (value <<% (8 * Int(address % 8))) & slot.span.mask == 0 }
+    }
 }
