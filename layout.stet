@@ -1,7 +1,6 @@
 // Checks a host's descriptions, and compiles them into words.
 import ./description { Field, Register, path_of }
 import ./directory { Directory }
-import ./value_set { ValueSet }
 import ./word { Lock, Slot, Span, Word }
 
 pub table Flaw   | explanation: Str {
@@ -126,21 +125,18 @@ fn slot_for(register: Register, bytes: Span, field: Field) -> Slot {
   }
 
   span = Span.of_bits(bytes.shift + field.bit, field.width)
-  slot = Slot { path: name, field, span, limit: limit_for(name, span, field) }
+  if limit_flaw(field, span) is some(flaw) { fail InvalidLayout { name, flaw } }
+  slot = Slot.new(name, field, span)
   if not slot.can_hold(field.reset) { fail InvalidLayout { name, flaw: :bad_reset } }
   slot
 }
 
-// Both refusals are of a limit that wouldn't stop the writes that its author meant it to.
-fn limit_for(name: Str, span: Span, field: Field) -> ValueSet? {
-  if field.allowed is :any { return none }
-  if field.access is not (:read_write | :write_once) {
-    fail InvalidLayout { name, flaw: :needless_limit }
+// Either flaw means that a limit wouldn't stop the writes that its author meant it to.
+fn limit_flaw(field: Field, span: Span) -> Flaw? {
+  match field.allowed {
+    :any => none
+    _ if field.access is not (:read_write | :write_once) => :needless_limit
+    :one_of(values) | :except(values) if not values.all(value => span.fits(value)) => :bad_limit
+    else => none
   }
-
-  if field.allowed is :one_of(values) | :except(values) and not values.all(v => span.fits(v)) {
-    fail InvalidLayout { name, flaw: :bad_limit }
-  }
-
-  ValueSet.new(field.allowed)
 }

@@ -4,23 +4,45 @@ import ./description { Allowed }
 
 // Most limited fields are narrow, so `small` has a bit for each allowed value below 64. Larger
 // values are looked up in `allowed`, whose list is sorted.
-pub type ValueSet { small: u64, allowed: Allowed }
+pub type ValueSet { small: u64, pub readonly allowed: Allowed }
+  claim is_sorted(@allowed)
+  claim every value in 0..64 { has_bit(@small, value) == @allowed.permits(u64(value)) }
+
+spec fn is_sorted(allowed: Allowed) -> Bool {
+  if allowed is :one_of(values) | :except(values) { values.is_sorted() }
+}
 
 pub fn ValueSet.new(take allowed: Allowed) -> ValueSet {
+  claim every value: u64 {
+    result.allowed.permits(value) == (old allowed).permits(value)
+  }
+
   if edit allowed is :one_of(values) | :except(values) { values.sort() }
   var small = u64(0)
   for value in 0..64 {
-    if search(allowed, u64(value)) { small |= u64(1) << value }
+    invariant every bit in 0..64 {
+      has_bit(small, bit) == (bit < value and allowed.permits(u64(bit)))
+    }
+
+    is_allowed = search(allowed, u64(value))
+    proof set_bit_if(small, value, is_allowed)
+    small |= if is_allowed { u64(1) <<% value } else { 0 }
   }
 
   ValueSet { small, allowed }
 }
 
 pub fn ValueSet.has(self, value: u64) -> Bool {
+  claim result == @allowed.permits(value)
+
   if value < 64 { (@small >> Int(value)) & 1 == 1 } else { search(@allowed, value) }
 }
 
 fn search(allowed: Allowed, value: u64) -> Bool {
+  proved require is_sorted(allowed)
+
+  claim result == allowed.permits(value)
+
   hint.no_inline()  // A copy of this in each write would crowd out the usual path.
   match allowed {
     :any => true
