@@ -63,6 +63,9 @@ pub fn Bank.read(edit self, address: u64, size: Int) -> Outcome fails Fault {
   claim if succeeds { @shows_nothing_hidden(address, result.value) }
   claim if succeeds { @affects_only(address, size, old self, result) }
   claim if fails { identical(self, old self) }
+  claim never panics
+  claim never allocates
+  claim terminates
 
   (index, bytes) = @locate(address, size)
   word = @layout.words()[index]
@@ -79,6 +82,9 @@ pub fn Bank.write(edit self, address: u64, size: Int, value: u64) -> Outcome fai
   claim if succeeds { @shows_nothing_hidden(address, result.value) }
   claim if succeeds { @affects_only(address, size, old self, result) }
   claim if fails { identical(self, old self) }
+  claim never panics
+  claim never allocates
+  claim terminates
 
   (index, bytes) = @locate(address, size)
   word = @layout.words()[index]

@@ -37,6 +37,8 @@ type Tables {
 
 // A compiled set of registers. It never changes, and its copies share their memory.
 pub type Layout { tables: Frozen<Tables> }
+  claim every _, index in @tables.directory.all { index < @tables.words.size }
+  claim every word in @tables.words { word.has_keys_below(@tables.words.size) }
 
 pub fn Layout.new(registers: [Register]) -> Layout fails InvalidLayout {
   var tables = Tables {}, word_indexes = Map<u64, Size>()

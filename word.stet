@@ -95,7 +95,7 @@ pub type Word {
   on_one: u64 = 0,
   on_change: u64 = 0,
   limits: List<Limit> = [],
-  locks: List<Lock> = [],
+  pub readonly locks: List<Lock> = [],
 }
   claim (@readable | @changeable()) & ~@occupied == 0
   claim every slot in @slots { slot.span.mask & ~@occupied == 0 }
@@ -186,6 +186,10 @@ fn Word.add_trigger(edit self, trigger: Trigger, mask: u64) {
 
 // Fields that have the same key share an entry, so that a write tests each key once.
 pub fn Word.add_lock(edit self, lock: Lock) {
+  claim every count: Int {
+    if (old self).has_keys_below(count) and lock.key_word < count { @has_keys_below(count) }
+  }
+
   match @locks.find_where(other => other.key_word == lock.key_word and other.key == lock.key) {
     some(index) => @locks[index].guarded |= lock.guarded
     none => @locks.push(lock)
@@ -200,6 +204,10 @@ pub fn Word.locked(self, cells: [Cell]) -> u64 {
   }
 
   locked
+}
+
+pub spec fn Word.has_keys_below(self, count: Int) -> Bool {
+  every lock in @locks { lock.key_word < count }
 }
 
 pub fn Word.reset_cell(self) -> Cell { Cell { bits: @reset, spent: 0 } }
