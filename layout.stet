@@ -120,6 +120,13 @@ fn Tables.add_lock(edit self, name: Str, key_path: Str) {
 
 // Checks all that a field can get wrong by itself, and positions it in its register's word.
 fn slot_for(register: Register, bytes: Span, field: Field) -> Slot {
+  claim if succeeds {
+    first = bytes.shift + field.bit
+    identical(result.field, field) and result.span.shift == first and every bit in 0..64 {
+      has_bit(result.span.mask, bit) == (first <= bit < first + field.width)
+    }
+  }
+
   name = path_of(register.name, field.name)
   if not is_name(field.name) { fail InvalidLayout { name, flaw: :bad_name } }
   if field.bit < 0 or not 1 <= field.width <= 8 * register.size - field.bit {

@@ -76,3 +76,25 @@ test "a bank agrees with the plain model, on any layout" (seed: u64) {
     for item in model.fields { expect bank.get(id(bank, item.path)) == number_of(item.bits) }
   }
 }
+
+test "a guest can't tell two banks apart by their hidden fields" (seed: u64) {
+  var rng = random.new(seed)
+  registers = sample_registers(edit rng)
+  model = Model.new(registers)
+  layout = Layout.new(registers)
+  var first = Bank.new(layout), second = Bank.new(layout)
+  for _ in 0..50 {
+    for item in model.fields {
+      if item.field.access is :hidden {
+        second.set(id(second, item.path), sample_bits(edit rng, item.field.width))
+      }
+    }
+
+    (address, size) = sample_bytes(edit rng)
+    value = sample_bits(edit rng, 64)
+    written = answer(() => reply_of(first.write(address, size, value), first, model))
+    expect written == answer(() => reply_of(second.write(address, size, value), second, model))
+    seen = answer(() => reply_of(first.read(address, size), first, model))
+    expect seen == answer(() => reply_of(second.read(address, size), second, model))
+  }
+}
