@@ -1,5 +1,4 @@
 // A field's allowed values, in a form that's quick to test.
-import hint
 import ./description { Allowed }
 
 // Most limited fields are narrow, so `small` has a bit for each allowed value below 64. Larger
@@ -43,7 +42,6 @@ fn search(allowed: Allowed, value: u64) -> Bool {
 
   claim result == allowed.permits(value)
 
-  hint.no_inline()  // A copy of this in each write would crowd out the usual path.
   match allowed {
     :any => true
     :between(low, high) => low <= value <= high
