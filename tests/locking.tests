@@ -69,3 +69,21 @@ test "a lock can be in another register, and a write that it stops isn't used up
   bank.set(id(bank, "status.busy"), 0)
   expect bank.write(0, 8, 2).value == 2
 }
+
+test "two locks at the same bit of different registers each guard their own field" {
+  key = Field { name: "key", bit: 0, access: :read_write }
+  fields: List<Field> = [
+    Field { name: "low", bit: 0, width: 4, access: :read_write, locked_by: "a.key" },
+    Field { name: "high", bit: 4, width: 4, access: :read_write, locked_by: "b.key" },
+  ]
+
+  var bank = Bank.new(Layout.new([
+    Register { name: "a", address: 0, size: 1, fields: [key] },
+    Register { name: "b", address: 8, size: 1, fields: [key] },
+    Register { name: "data", address: 16, size: 1, fields },
+  ]))
+
+  (address, expected) = each((u64(0), u64(0xf0)), (u64(8), u64(0x0f)))
+  _ = bank.write(address, 1, 1)
+  expect bank.write(16, 1, 0xff).value == expected
+}
