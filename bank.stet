@@ -153,6 +153,7 @@ spec fn Bank.shows_nothing_hidden(self, address: u64, value: u64) -> Bool {
     }
 }
 
+// Whether a write contains a value that one of the fields at its address forbids.
 spec fn Bank.is_forbidden(self, address: u64, size: Int, value: u64) -> Bool {
   bytes = Span.of_bytes(address, size) else return false
   index = @layout.find_word(address) else return false

@@ -30,7 +30,13 @@ pub fn Span.of_bytes(address: u64, size: Int) -> Span? {
   if 1 <= size <= 8 - first { Span.of_bits(8 * first, 8 * size) } else { none }
 }
 
-pub fn Span.extract(self, bits: u64) -> u64 { (bits & @mask) >> @shift }
+pub fn Span.extract(self, bits: u64) -> u64 {
+  claim every bit in 0..64 {
+    has_bit(result, bit) == (has_bit(bits, @shift + bit) and has_bit(@mask, @shift + bit))
+  }
+
+  (bits & @mask) >> @shift
+}
 
 // Moves a value into position, and drops any of its bits that don't fit.
 pub fn Span.place(self, value: u64) -> u64 { (value <<% @shift) & @mask }
@@ -78,6 +84,8 @@ pub spec fn Effect.affected(self, before: Cell) -> u64 {
 // While any of the `key` bits of the word at `key_word` is set, the `guarded` bits ignore writes.
 pub data Lock { key_word: Size, key: u64, guarded: u64 }
 
+// The masks that a word's fields compile to. The claims below tie the masks to the fields'
+// descriptions, so an access doesn't have to look at those.
 pub type Word {
   pub readonly slots: List<Slot> = [],
   pub readonly mapped: u64 = 0,  // The bytes that belong to a register.
