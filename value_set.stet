@@ -23,9 +23,7 @@ pub fn ValueSet.new(take allowed: Allowed) -> ValueSet {
       has_bit(small, bit) == (bit < value and allowed.permits(u64(bit)))
     }
 
-    is_allowed = search(allowed, u64(value))
-    proof set_bit_if(small, value, is_allowed)
-    small |= if is_allowed { u64(1) <<% value } else { 0 }
+    if search(allowed, u64(value)) { small |= u64(1) << value }
   }
 
   ValueSet { small, allowed }
