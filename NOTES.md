@@ -3,8 +3,8 @@
 ## Open questions about the spec
 - **Is a forbidden value rejected when its field is locked, and would have ignored it?** Yes. The
   spec says that a write "containing" one is rejected, and makes no exception.
-- **Does a partial write use up all of a write-once field?** No, just the bytes that it touches, since
-  the spec allows no side effect on the others. So a guest can write a 64-bit address in two halves.
+- **Does a partial write use up all of a write-once field?** No, just the bytes that it touches,
+  since the spec allows no side effect on the others. So an address can be written in two halves.
 - **How alike must two hosts' layouts be?** The spec doesn't say. Saved state is accepted only if the
   guest would find each of its fields in the same place, with the same behavior and value.
 
@@ -16,3 +16,24 @@
 5. A guest write can't change a locked field, or a write-once bit that has been written.
 6. A guest that moves to another host finds its registers as it left them, or the move is refused.
 7. No guest access can crash the host.
+
+## Other rules
+- An access needn't be aligned, and may cover several registers and the gaps between them. It's
+  rejected as `:unmapped` only if it touches no register.
+- A write uses the lowest `size` bytes of its value, and ignores the rest.
+- A partial write is checked together with its fields' other bytes, so each step of a value that's
+  written in pieces has to be allowed.
+- A write is also rejected if ignoring its already-written bytes would leave a forbidden value.
+- A lock takes effect after the write that sets it. It doesn't stop a read from clearing a field.
+- A write to locked bits, or to write-once bits that have been written, triggers no event for them.
+  Being locked doesn't use up a write-once field.
+- The host's `set` triggers no event, and neither uses up a write-once field nor opens it again.
+- A reset value has to be allowed, and so does a value that the host sets.
+- A name can't be empty or have a dot.
+- To be restored, each saved register has to keep its name, address and size, and each saved field
+  its name, bits, access and lock. A constant has to keep its value, and any other value has to be
+  allowed. A hidden field may move or change its width.
+- Reset values, triggers, limits and reserved bits may differ between hosts. So after a move, a
+  write may be rejected that wasn't before.
+- A field that wasn't saved starts at its reset value, which has to be zero unless it's hidden.
+- A snapshot has no checksum or signature, so a changed value that's still allowed is restored.
