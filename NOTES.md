@@ -6,7 +6,7 @@
 - **Does a partial write use up all of a write-once field?** No, just the bytes that it touches,
   since the spec allows no side effect on the others. So an address can be written in two halves.
 - **How alike must two hosts' layouts be?** The spec doesn't say. Saved state is accepted only if the
-  guest would find each of its fields in the same place, with the same behavior and value.
+  guest would find each of its fields in the same place, with the same access, lock and value.
 
 ## Rules that must always hold
 1. No guest write changes a bit that the host owns.
