@@ -1,9 +1,10 @@
 import bytes
-import guestregs { Bank, Fault, InvalidValue, Layout, Outcome, Register, Snapshot }
+import guestregs { Bank, Fault, Incompatible, InvalidValue, Layout, Outcome, Register, Snapshot }
 import random { Rng }
 import ./helpers { id }
 import ./model { Model, Reply, number_of }
-import ./samples { sample_bits, sample_bytes, sample_registers }
+import ./model_snapshot { plain_mismatches, plain_restore, plain_save }
+import ./samples { alter_snapshot, sample_bits, sample_bytes, sample_registers }
 
 type Answer = accepted(Reply) | rejected(Fault)
 
@@ -74,6 +75,32 @@ test "a bank agrees with the plain model, on any layout" (seed: u64) {
     }
 
     for item in model.fields { expect bank.get(id(bank, item.path)) == number_of(item.bits) }
+  }
+}
+
+test "saving, checking and restoring agree with the plain model, on any snapshot" (seed: u64) {
+  var rng = random.new(seed)
+  registers = sample_registers(edit rng)
+  var bank = Bank.new(Layout.new(registers)), model = Model.new(registers)
+  for _ in 0..20 { compare_guest_access(edit rng, edit bank, edit model) }
+  expect bank.save() == plain_save(model)
+
+  described = if rng.chance(0.5) { copy registers } else { rng.sample(registers, registers.size) }
+  var target = Bank.new(Layout.new(described)), target_model = Model.new(described)
+  for _ in 0..8 {
+    var saved = bank.save()
+    for _ in 0..rng.below(4) { alter_snapshot(edit rng, edit saved) }
+    mismatches = plain_mismatches(saved, target_model)
+    expect saved.mismatches(target.layout) == mismatches
+    if mismatches.is_empty() {
+      target.restore(saved)
+      target_model = plain_restore(saved, described)
+    } else {
+      expect target.restore(saved) fails Incompatible(e) and e.mismatches == mismatches
+    }
+
+    compare_guest_access(edit rng, edit target, edit target_model)
+    expect target.save() == plain_save(target_model)
   }
 }
 

@@ -24,7 +24,7 @@ pub fn Model.new(registers: [Register]) -> Model {
   Model { registers: copy registers, fields }
 }
 
-fn bits_of(value: u64, width: Int) -> List<Bool> {
+pub fn bits_of(value: u64, width: Int) -> List<Bool> {
   List.filled_by(width, i => (value >> i) % 2 == 1)
 }
 
@@ -100,7 +100,7 @@ pub fn Model.read(edit self, address: u64, size: Int) -> Reply fails Fault {
   Reply { value, events: events.sorted_by(event => event.path) }
 }
 
-fn is_forbidden(field: Field, bits: [Bool]) -> Bool {
+pub fn is_forbidden(field: Field, bits: [Bool]) -> Bool {
   value = number_of(bits)
   if field.access is :reserved { return value != 0 }
   match field.allowed {

@@ -1,5 +1,5 @@
 // Random layouts, and random things to do with them.
-import guestregs { Access, Allowed, Field, Register, Trigger }
+import guestregs { Access, Allowed, Field, Register, SavedField, Snapshot, Trigger }
 import random { Rng }
 
 // Two neighbors, one a little way off, and two that are far apart.
@@ -92,6 +92,39 @@ pub fn sample_bytes(edit rng: Rng) -> (u64, Int) {
 
   byte = rng.below(8)
   (pick(edit rng, word_addresses) + u64(byte), rng.between(1, 8 - byte))
+}
+
+// Makes one change, as another host or a damaged file might. Some of them are harmless.
+pub fn alter_snapshot(edit rng: Rng, edit saved: Snapshot) {
+  if saved.registers.is_empty() { return }
+  index = rng.below(saved.registers.size)
+  match rng.below(20) {
+    0 => rng.shuffle(edit saved.registers)
+    1 => _ = saved.registers.remove(index)
+    2 => saved.registers.push(copy saved.registers[index])
+    3 => saved.registers[index].name = pick(edit rng, ["r0", "r1", "r0.f0", "r", ""])
+    4 => saved.registers[index].address ^= pick(edit rng, [u64(1), 8])
+    5 => saved.registers[index].size = rng.below(10)
+    else => alter_fields(edit rng, edit saved.registers[index].fields)
+  }
+}
+
+fn alter_fields(edit rng: Rng, edit fields: List<SavedField>) {
+  if fields.is_empty() { return }
+  index = rng.below(fields.size)
+  bits = sample_bits(edit rng, (fields[index].width + rng.below(2)).clamp(1, 64))
+  match rng.below(14) {
+    0 => rng.shuffle(edit fields)
+    1 | 2 => _ = fields.remove(index)
+    3 => fields.insert(rng.below(fields.size + 1), copy fields[index])
+    4 => fields[index].name = pick(edit rng, ["f0", "f1", "f0.f1", "f", ""])
+    5 => fields[index].bit += 1
+    6 => fields[index].width += 1
+    7 => fields[index].access = pick(edit rng, Access.all)
+    8 => fields[index].locked_by = if rng.chance(0.5) { "r0.f0" } else { none }
+    9 | 10 => fields[index].value = bits
+    else => fields[index].spent = bits
+  }
 }
 
 pub fn pick<T: Copy>(edit rng: Rng, choices: [T]) -> T {

@@ -1,4 +1,5 @@
 import bytes
+import codec
 import guestregs { Bank, Difference, Field, Incompatible, Layout, Mismatch, Register, Snapshot }
 import ./helpers { bank_of, id }
 
@@ -104,4 +105,15 @@ test "a corrupt snapshot is refused, or restores just what it says" {
   for field in saved.registers[0].fields {
     expect bank.get(id(bank, "r.{field.name}")) == field.value
   }
+}
+
+test "the bytes that the first version saved are still read, and still written" {
+  hex = "81a3d2a1043905df303c63fcfa004172a4079627df30fa82949161bdcddb98fb00446d6f646500094972"
+    + "2e76657273696f6ec0215204004776657273696f6e0801e0c0b4ec08004673656372657410183fe0c021"
+    + "070818ff446261736518201877e0c0366f1008"
+  encoded = codec.from_hex(hex) else panic("it's hex")
+  var bank = bank_of([Field { ..mode, locked_by: "r.version" }, version, secret, base])
+  bank.restore(bytes.try_decode<Snapshot>(encoded) else panic("it should read back"))
+  expect bytes.encode(bank.save()) == encoded
+  expect bank.write(0, 8, 0x5555_0000_0000).value == 0x5577_0000_0109
 }

@@ -1,0 +1,95 @@
+// A slow, plain version of saving, checking and restoring, which finds everything by its path.
+import guestregs { Difference, Field, Mismatch, Register, SavedField, SavedRegister, Snapshot }
+import ./model { Model, ModelField, bits_of, is_forbidden, number_of }
+
+fn saved_field(item: ModelField) -> SavedField {
+  field = item.field
+  SavedField {
+    name: field.name,
+    bit: field.bit,
+    width: field.width,
+    access: field.access,
+    locked_by: field.locked_by,
+    value: number_of(item.bits),
+    spent: number_of(List.filled_by(field.width, i => item.spent.has(i))),
+  }
+}
+
+pub fn plain_save(model: Model) -> Snapshot {
+  registers = model.registers.map(register => {
+    items = model.fields.filter(item => item.register.name == register.name)
+    fields = items.filter(item => item.field.access is not :reserved).map(item => saved_field(item))
+    SavedRegister { name: register.name, address: register.address, size: register.size, fields }
+  })
+
+  Snapshot { registers }
+}
+
+fn fits(value: u64, field: Field) -> Bool { number_of(bits_of(value, field.width)) == value }
+
+fn register_difference(saved: SavedRegister, model: Model) -> Difference? {
+  register = model.registers.first_where(other => other.name == saved.name) else return :missing
+  if register.address != saved.address or register.size != saved.size { :moved } else { none }
+}
+
+fn field_difference(saved: SavedField, path: Str, model: Model) -> Difference? {
+  field = model.fields.first_where(item => item.path == path)?.field else return :missing
+  if field.access != saved.access { return :other_access }
+  if field.access is not :hidden and (field.bit != saved.bit or field.width != saved.width) {
+    return :moved
+  }
+
+  if field.locked_by != saved.locked_by { return :other_lock }
+  if field.access is :constant and saved.value != field.reset { return :other_constant }
+  if not fits(saved.value, field) or is_forbidden(field, bits_of(saved.value, field.width)) {
+    return :bad_value
+  }
+
+  may_be_spent = field.access is :write_once and fits(saved.spent, field)
+  if saved.spent != 0 and not may_be_spent { :damaged } else { none }
+}
+
+pub fn plain_mismatches(saved: Snapshot, model: Model) -> List<Mismatch> {
+  var checked = List<(Text, Difference?)>()
+  for register in saved.registers {
+    checked.push((register.name, register_difference(register, model)))
+    for field in register.fields {
+      path = "{register.name}.{field.name}"
+      checked.push((path, field_difference(field, path, model)))
+    }
+  }
+
+  var found = List<Mismatch>(), seen = Set<Text>()
+  for (name, own) in checked {
+    reason = if seen.add(name) { own } else { some(Difference.damaged) }
+    if reason is some(difference) { found.push(Mismatch { name, difference }) }
+  }
+
+  // The fields that weren't saved are listed a word at a time.
+  for word in Set.of(model.registers.map(register => register.address / 8)) {
+    for item in model.fields.filter(other => other.register.address / 8 == word) {
+      if not seen.has(item.path) and item.field.access is not :hidden and item.field.reset != 0 {
+        found.push(Mismatch { name: item.path, difference: :new_bits })
+      }
+    }
+  }
+
+  found
+}
+
+// The snapshot has to have no mismatches.
+pub fn plain_restore(saved: Snapshot, registers: [Register]) -> Model {
+  var model = Model.new(registers)
+  for register in saved.registers {
+    for field in register.fields {
+      edit item = model.fields.first_where(other => other.path == "{register.name}.{field.name}")
+        else panic("a missing field is a mismatch")
+      item.bits = bits_of(field.value, item.field.width)
+      for i, is_spent in bits_of(field.spent, 64) {
+        if is_spent { _ = item.spent.add(i) }
+      }
+    }
+  }
+
+  model
+}
