@@ -1,12 +1,42 @@
-test "a directory finds what its map does, on both sides of each edge of its table" {
-  first = each(u64(0), 5, 1 << 60)
-  numbers = [first + max_nearby, first, first + 2, first + max_nearby - 1]
+import random
+
+fn directory_of(numbers: [u64]) -> Directory {
   var indexes = Map<u64, Size>()
-  for index, number in numbers[..each(0..=4)] { indexes[number] = index }
-  directory = Directory.new(indexes)
+  for number in numbers { _ = indexes.get_or_insert(number, indexes.size) }
+  Directory.new(indexes)
+}
+
+fn Directory.overflow(self) -> Int { @all.size - @entries.count(entry => entry != vacant) }
+
+fn expect_to_find(directory: Directory, numbers: [u64]) {
   for number in numbers {
-    for near in [number -% 1, number, number + 1] {
-      expect directory.find(near) == indexes.get(near)
+    for address in [8 * number -% 1, 8 * number, 8 * number + 7, 8 * number +% 8] {
+      expect directory.find(address) == directory.all.get(address / 8)
     }
   }
+}
+
+test "a directory finds what its map does, at both ends of the address space" {
+  first = each(u64(0), 5, 1 << 60, (1 << 61) - 8193)
+  numbers = [first + 8192, first, first + 2, first + 8191]
+  expect_to_find(directory_of(numbers[..each(0..=4)]), numbers)
+}
+
+test "blocks of registers that lie far apart all get entries" {
+  stride = each(u64(1), 2, 512)
+  numbers = [u64(0x200), 0x800_0000, 0x1fdc_0000, 1 << 44].flat_map(first => {
+    List.filled_by(100, i => first + stride * u64(i))
+  })
+
+  directory = directory_of(numbers)
+  expect directory.overflow() == 0
+  expect_to_find(directory, numbers)
+}
+
+test "scattered registers are found, though some get no entry" {
+  var rng = random.new(1)
+  numbers = List.filled_by(300, _ => rng.next() >> 3)
+  directory = directory_of(numbers)
+  expect directory.overflow() > 0
+  expect_to_find(directory, numbers)
 }

@@ -63,7 +63,7 @@ internal fn Layout.words(self) -> [Word] { @tables.words }
 internal fn Layout.registers(self) -> read Map<Text, Register> { @tables.registers }
 
 // Returns the index of the word that holds an address, if any register lies in that word.
-internal fn Layout.find_word(self, address: u64) -> Size? { @tables.directory.find(address >> 3) }
+internal fn Layout.find_word(self, address: u64) -> Size? { @tables.directory.find(address) }
 
 // Whether an id stands for exactly the bits of one of this layout's fields.
 pub fn Layout.has(self, field: FieldId) -> Bool {
