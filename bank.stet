@@ -1,7 +1,8 @@
 // One guest's registers, as the guest and the host each use them.
 import ./layout { FieldId, Layout }
 import ./snapshot { Incompatible, Snapshot }
-import ./word { Cell, Span }
+import ./word { Cell }
+import ./span { Span }
 
 // Why a guest's access was rejected. A rejected access has no effect.
 pub table Fault   | explanation: Str {

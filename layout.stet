@@ -1,7 +1,8 @@
 // Checks a host's descriptions, and compiles them into words.
 import ./description { Field, Register, path_of }
 import ./directory { Directory }
-import ./word { Lock, Slot, Span, Word }
+import ./word { Lock, Slot, Word }
+import ./span { Span }
 
 pub table Flaw   | explanation: Str {
   bad_name       | "needs a name that isn't empty and has no dot"

@@ -1,0 +1,43 @@
+// Where a field, or an access, lies in a word of eight bytes.
+
+pub type Shift = Int where 0 <= it < 64
+
+// A run of bits in a word.
+pub data Span { shift: Shift, mask: u64 }
+
+pub fn Span.of_bits(shift: Shift, width: Int) -> Span {
+  require 1 <= width <= 64 - shift
+
+  claim result.shift == shift
+  claim every bit in 0..64 { has_bit(result.mask, bit) == (shift <= bit < shift + width) }
+
+  Span { shift, mask: (u64.max_value() >> (64 - width)) <<% shift }
+}
+
+// Returns none unless there's at least one byte, and they all lie in one word.
+pub fn Span.of_bytes(address: u64, size: Int) -> Span? {
+  claim (result is not none) == (size >= 1 and address % 8 + size <= 8)
+  claim if result is some(bytes) {
+    every bit in 0..64 {
+      has_bit(bytes.mask, bit) == (address % 8 <= bit / 8 < address % 8 + size)
+    }
+  }
+
+  first = Int(address & 7)
+  if 1 <= size <= 8 - first { Span.of_bits(8 * first, 8 * size) } else { none }
+}
+
+pub fn Span.extract(self, bits: u64) -> u64 {
+  claim every bit in 0..64 {
+    has_bit(result, bit) == (has_bit(bits, @shift + bit) and has_bit(@mask, @shift + bit))
+  }
+
+  (bits & @mask) >> @shift
+}
+
+// Moves a value into position, and drops any of its bits that don't fit.
+pub fn Span.place(self, value: u64) -> u64 { (value <<% @shift) & @mask }
+
+pub fn Span.replace(self, bits: u64, value: u64) -> u64 { (bits & ~@mask) | @place(value) }
+
+pub fn Span.fits(self, value: u64) -> Bool { value <= @mask >> @shift }
