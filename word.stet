@@ -1,6 +1,7 @@
 // Registers are compiled in aligned words of eight bytes, so an access takes the same few
 // operations whether it covers part of a register, all of one or several small ones.
 import ./description { Field, Trigger }
+import ./screen { Screen }
 import ./value_set { ValueSet }
 import ./span { Span }
 
@@ -61,6 +62,7 @@ pub type Word {
   on_write: u64 = 0,
   on_one: u64 = 0,
   on_change: u64 = 0,
+  screen: Screen = Screen.new(),
   limits: List<Limit> = [],
   pub readonly locks: List<Lock> = [],
 }
@@ -132,6 +134,7 @@ pub fn Word.add_field(edit self, take slot: Slot) -> Bool {
   }
 
   if slot.limit is some(values) { @limits.push(Limit { span: slot.span, values }) }
+  @screen.add(slot.span, slot.field.allowed)
   trigger = slot.field.trigger
   @slots.push(slot)
   if trigger is some(kind) { @add_trigger(kind, mask) }
@@ -202,7 +205,7 @@ pub fn Word.read(self, cell: Cell, touched: u64) -> Effect {
 
 // A write of `data` to the bytes in `touched`. Returns none if it contains a forbidden value.
 pub fn Word.write(self, cell: Cell, touched: u64, data: u64, locked: u64) -> Effect? {
-  claim if result is not none {
+  tested claim if result is not none {
     every slot in @slots { not slot.forbids(cell, touched, data) }
   }
 
@@ -218,10 +221,11 @@ pub fn Word.write(self, cell: Cell, touched: u64, data: u64, locked: u64) -> Eff
   bits = (cell.bits & ~cleared) | (ones & (@stored | @set_by_one))
 
   // What the guest offers differs from what would be stored if some of it is locked or spent.
-  // Neither may be forbidden.
+  // Neither may be forbidden. But a field that takes all or none of the offer ends up with a value
+  // that's been tested, and only an open write-once field can take part of it.
   offered = (cell.bits & ~touched) | (data & touched)
-  if not @meets_limits(offered, touched) { return none }
-  if open != touched and not @meets_limits(bits, touched) { return none }
+  if not @screen.passes(offered, touched) and not @meets_limits(offered, touched) { return none }
+  if open & @write_once != 0 and not @meets_limits(bits, touched) { return none }
   Effect {
     cell: Cell { bits, spent: cell.spent | (open & @write_once) },
     events: (open & @on_write) | (ones & @on_one) | ((bits ^ cell.bits) & @on_change),
