@@ -89,7 +89,7 @@ pub fn Bank.write(edit self, address: u64, size: Int, value: u64) -> Outcome fai
 
   (index, bytes) = @locate(address, size)
   word = @layout.words()[index]
-  effect = word.write(@cells[index], bytes.mask, bytes.place(value), word.locked(@cells))
+  effect = word.write(@cells[index], bytes.mask, bytes.place(value), word.locks.locked(@cells))
     else fail :forbidden_value
   @cells[index] = effect.cell
   Outcome { value: word.visible(effect.cell, bytes), word: index, events: effect.events }

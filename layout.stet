@@ -1,7 +1,8 @@
 // Checks a host's descriptions, and compiles them into words.
 import ./description { Field, Register, path_of }
 import ./directory { Directory }
-import ./word { Lock, Slot, Word }
+import ./locks { Lock }
+import ./word { Slot, Word }
 import ./span { Span }
 
 pub table Flaw   | explanation: Str {
@@ -39,7 +40,7 @@ type Tables {
 // A compiled set of registers. It never changes, and its copies share their memory.
 pub type Layout { tables: Frozen<Tables> }
   claim every _, index in @tables.directory.all { index < @tables.words.size }
-  claim every word in @tables.words { word.has_keys_below(@tables.words.size) }
+  claim every word in @tables.words { word.locks.has_keys_below(@tables.words.size) }
 
 pub fn Layout.new(registers: [Register]) -> Layout fails InvalidLayout {
   var tables = Tables {}, word_indexes = Map<u64, Size>()
@@ -90,7 +91,7 @@ fn Tables.add_register(edit self, register: Register, edit word_indexes: Map<u64
     else fail InvalidLayout { name, flaw: :bad_bytes }
 
   word = word_indexes.get_or_insert(register.address >> 3, @words.size)
-  if word == @words.size { @words.push(Word.new()) }
+  if word == @words.size { @words.push(Word.new(word)) }
   if not @words[word].add_register(bytes) { fail InvalidLayout { name, flaw: :overlap } }
   for field in register.fields { @add_field(word, slot_for(register, bytes, field)) }
   @registers[name] = register

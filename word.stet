@@ -1,6 +1,7 @@
 // Registers are compiled in aligned words of eight bytes, so an access takes the same few
 // operations whether it covers part of a register, all of one or several small ones.
 import ./description { Field, Trigger }
+import ./locks { Lock, Locks }
 import ./screen { Screen }
 import ./value_set { ValueSet }
 import ./span { Span }
@@ -41,9 +42,6 @@ pub spec fn Effect.affected(self, before: Cell) -> u64 {
   (@cell.bits ^ before.bits) | (@cell.spent ^ before.spent) | @events
 }
 
-// While any of the `key` bits of the word at `key_word` is set, the `guarded` bits ignore writes.
-pub data Lock { key_word: Size, key: u64, guarded: u64 }
-
 // The masks that a word's fields compile to. The claims below tie the masks to the fields'
 // descriptions, so an access doesn't have to look at those.
 pub type Word {
@@ -64,7 +62,7 @@ pub type Word {
   on_change: u64 = 0,
   screen: Screen = Screen.new(),
   limits: List<Limit> = [],
-  pub readonly locks: List<Lock> = [],
+  pub readonly locks: Locks,
 }
   claim (@readable | @changeable()) & ~@occupied == 0
   claim every slot in @slots { slot.span.mask & ~@occupied == 0 }
@@ -97,7 +95,7 @@ pub spec fn Slot.forbids(self, cell: Cell, touched: u64, data: u64) -> Bool {
 
 pub spec fn Slot.is_hidden(self) -> Bool { @field.access is :hidden }
 
-pub fn Word.new() -> Word { Word {} }
+pub fn Word.new(index: Size) -> Word { Word { locks: Locks.new(index) } }
 
 // Returns false, and changes nothing, if another register has one of these bytes.
 pub fn Word.add_register(edit self, bytes: Span) -> Bool {
@@ -154,31 +152,7 @@ fn Word.add_trigger(edit self, trigger: Trigger, mask: u64) {
   }
 }
 
-// Fields that have the same key share an entry, so that a write tests each key once.
-pub fn Word.add_lock(edit self, lock: Lock) {
-  claim every count: Int {
-    if (old self).has_keys_below(count) and lock.key_word < count { @has_keys_below(count) }
-  }
-
-  match @locks.find_where(other => other.key_word == lock.key_word and other.key == lock.key) {
-    some(index) => @locks[index].guarded |= lock.guarded
-    none => @locks.push(lock)
-  }
-}
-
-// The bits that are locked, given the state of every word.
-pub fn Word.locked(self, cells: [Cell]) -> u64 {
-  var locked = u64(0)
-  for lock in @locks {
-    if cells[lock.key_word].bits & lock.key != 0 { locked |= lock.guarded }
-  }
-
-  locked
-}
-
-pub spec fn Word.has_keys_below(self, count: Int) -> Bool {
-  every lock in @locks { lock.key_word < count }
-}
+pub fn Word.add_lock(edit self, lock: Lock) { @locks.add(lock) }
 
 pub fn Word.reset_cell(self) -> Cell { Cell { bits: @reset, spent: 0 } }
 
