@@ -1,6 +1,7 @@
 // One guest's registers, as the guest and the host each use them.
 import ./layout { FieldId, Layout }
 import ./snapshot { Incompatible, Snapshot }
+import ./triggers { Event }
 import ./word { Cell }
 import ./span { Span }
 
@@ -42,8 +43,6 @@ pub fn Outcome.triggered(self, field: FieldId) -> Bool { @event_bits(field) != 0
 pub fn Outcome.event_bits(self, field: FieldId) -> u64 {
   if field.word == @word { field.span.extract(@events) } else { 0 }
 }
-
-pub data Event { path: Text, bits: u64 }
 
 pub type Bank { pub readonly layout: Layout, cells: List<Cell> }
   claim @cells.size == @layout.words().size
@@ -105,10 +104,7 @@ fn Bank.locate(self, address: u64, size: Int) -> (Size, Span) fails Fault {
 // Lists the events of one of this bank's outcomes, in the order that their fields were described.
 // This allocates, and `Outcome.triggered` doesn't.
 pub fn Bank.events(self, outcome: Outcome) -> List<Event> {
-  @layout.words()[outcome.word].slots.filter_map(slot => {
-    bits = slot.span.extract(outcome.events)
-    if bits != 0 { Event { path: slot.path, bits } } else { none }
-  })
+  @layout.words()[outcome.word].triggers.events(outcome.events)
 }
 
 // The host reads a field, even a hidden one, with no side effects.

@@ -9,6 +9,7 @@ import ./bank
 import ./description
 import ./layout
 import ./snapshot
+import ./triggers
 
 pub type Access = description.Access
 pub type Allowed = description.Allowed
@@ -23,7 +24,7 @@ pub type Flaw = layout.Flaw
 
 pub type Bank = bank.Bank
 pub type Outcome = bank.Outcome
-pub type Event = bank.Event
+pub type Event = triggers.Event
 pub type Fault = bank.Fault
 pub type InvalidValue = bank.InvalidValue
 

@@ -3,6 +3,7 @@
 import ./description { Field, Trigger }
 import ./locks { Lock, Locks }
 import ./screen { Screen }
+import ./triggers { Triggers }
 import ./value_set { ValueSet }
 import ./span { Span }
 
@@ -63,6 +64,7 @@ pub type Word {
   screen: Screen = Screen.new(),
   limits: List<Limit> = [],
   pub readonly locks: Locks,
+  pub readonly triggers: Triggers = Triggers.new(),
 }
   claim (@readable | @changeable()) & ~@occupied == 0
   claim every slot in @slots { slot.span.mask & ~@occupied == 0 }
@@ -133,13 +135,14 @@ pub fn Word.add_field(edit self, take slot: Slot) -> Bool {
 
   if slot.limit is some(values) { @limits.push(Limit { span: slot.span, values }) }
   @screen.add(slot.span, slot.field.allowed)
-  trigger = slot.field.trigger
+  if slot.field.trigger is some(trigger) { @add_trigger(trigger, slot.path, slot.span) }
   @slots.push(slot)
-  if trigger is some(kind) { @add_trigger(kind, mask) }
   true
 }
 
-fn Word.add_trigger(edit self, trigger: Trigger, mask: u64) {
+fn Word.add_trigger(edit self, trigger: Trigger, take path: Text, span: Span) {
+  @triggers.add(path, span)
+  mask = span.mask
   match trigger {
     :on_read => @on_read |= mask
     :on_write => @on_write |= mask

@@ -54,3 +54,15 @@ test "a locked doorbell doesn't ring" {
   expect bank.write(0, 1, 3).triggered(id(bank, "r.ring"))
   expect not bank.write(0, 1, 1).triggered(id(bank, "r.ring"))
 }
+
+test "events are listed in the order that their fields were described, however many there are" {
+  fields = List.filled_by(each(1, 4, 5, 64), i => {
+    Field { name: "f{i}", bit: (37 * i + 9) % 64, access: :constant, trigger: :on_one }
+  })
+
+  var bank = bank_of(fields)
+  value = each(u64(0), 0x5555_5555_5555_5555, u64.max_value())
+  rung = fields.filter(field => (value >> field.bit) & 1 == 1)
+  outcome = bank.write(0, 8, value)
+  expect bank.events(outcome) == rung.map(field => Event { path: "r.{field.name}", bits: 1 })
+}

@@ -1,0 +1,32 @@
+// The fields of one word that have a trigger.
+import ./span { Span }
+
+pub data Event { path: Text, bits: u64 }
+
+type Watched { path: Text, span: Span }
+
+// Few words have more than four. `first_masks` has theirs, padded with zeros, so that finding which
+// fields fired doesn't take an unpredictable branch for each.
+const usual_count = 4
+
+pub type Triggers { first_masks: [u64; usual_count] = [0; usual_count], fields: List<Watched> = [] }
+
+pub fn Triggers.new() -> Triggers { Triggers {} }
+
+pub fn Triggers.add(edit self, take path: Text, span: Span) {
+  if @fields.size < usual_count { @first_masks[@fields.size] = span.mask }
+  @fields.push(Watched { path, span })
+}
+
+// Lists the fields that have any of these bits, in the order that they were added.
+pub inline fn Triggers.events(self, bits: u64) -> List<Event> {
+  var fired = u64(0)
+  for i in 0..usual_count { fired |= u64(Int(@first_masks[i] & bits != 0)) << i }
+  for i in usual_count..@fields.size { fired |= u64(Int(@fields[i].span.mask & bits != 0)) << i }
+
+  List.filled_by(fired.count_ones(), _ => {
+    field = @fields[fired.trailing_zeros()]
+    fired &= fired - 1
+    Event { path: field.path, bits: field.span.extract(bits) }
+  })
+}
