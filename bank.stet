@@ -119,7 +119,7 @@ pub fn Bank.set(edit self, field: FieldId, value: u64) fails InvalidValue {
   require @layout.has(field)
 
   slot = @layout.slot(field)
-  if not slot.field.access.is_settable_by_host { fail :fixed }
+  if not slot.access.is_settable_by_host { fail :fixed }
   if not slot.span.fits(value) { fail :too_wide }
   if not slot.can_hold(value) { fail :forbidden }
   edit cell = @cells[field.word]
@@ -155,8 +155,9 @@ spec fn Bank.is_forbidden(self, address: u64, size: Int, value: u64) -> Bool {
   bytes = Span.of_bytes(address, size) else return false
   index = @layout.find_word(address) else return false
   data = (value <<% (8 * Int(address % 8))) & bytes.mask
-  index < @cells.size
-    and any slot in @layout.words()[index].slots { slot.forbids(@cells[index], bytes.mask, data) }
+  index < @cells.size and any slot in @layout.words()[index].slots {
+    slot.forbids(@cells[index].bits, bytes.mask, data)
+  }
 }
 
 // Whether every bit outside these bytes is as it was, is no more spent, and triggered no event.

@@ -2,7 +2,8 @@
 import ./description { Field, Register, path_of }
 import ./directory { Directory }
 import ./locks { Lock }
-import ./word { Slot, Word }
+import ./slot { Slot }
+import ./word { Word }
 import ./span { Span }
 
 pub table Flaw   | explanation: Str {
@@ -30,11 +31,24 @@ pub type FieldId { internal word: Size, internal slot: Size, internal span: Span
 
 pub FieldId is Equal
 
+// A register whose fields are the slots from `first_slot` to `end_slot` of a word.
+internal data Placed {
+  name: Text,
+  address: u64,
+  size: Int,
+  word: Size,
+  first_slot: Size,
+  end_slot: Size,
+}
+
+// A field's lowest bit, counted from its register's.
+internal fn Placed.bit_of(self, slot: Slot) -> Int { slot.span.shift - 8 * Int(@address % 8) }
+
 type Tables {
   words: List<Word> = [],
   directory: Directory = Directory.new(Map()),
-  registers: Map<Text, Register> = Map(),
-  fields: Map<Text, FieldId> = Map(),
+  registers: List<Placed> = [],
+  register_indexes: Map<Text, Size> = Map(),
 }
 
 // A compiled set of registers. It never changes, and its copies share their memory.
@@ -44,7 +58,9 @@ pub type Layout { tables: Frozen<Tables> }
 
 pub fn Layout.new(registers: [Register]) -> Layout fails InvalidLayout {
   var tables = Tables {}, word_indexes = Map<u64, Size>()
+  tables.registers.reserve_exact(registers.size)
   for register in registers { tables.add_register(register, edit word_indexes) }
+  tables.words.shrink_to_fit()
   tables.directory = Directory.new(word_indexes)
 
   // Locks come last, since a field may be described before the one that locks it.
@@ -58,11 +74,20 @@ pub fn Layout.new(registers: [Register]) -> Layout fails InvalidLayout {
 }
 
 // Finds a field by a path such as "control.enable".
-pub fn Layout.field(self, path: Str) -> FieldId? { try @tables.fields.get(path) }
+pub fn Layout.field(self, path: Str) -> FieldId? { @tables.field(path) }
 
 internal fn Layout.words(self) -> [Word] { @tables.words }
 
-internal fn Layout.registers(self) -> read Map<Text, Register> { @tables.registers }
+// They're in the order that they were described.
+internal fn Layout.registers(self) -> [Placed] { @tables.registers }
+
+// Returns a register's index. It's quickest if that's the one that was guessed.
+internal fn Layout.find_register(self, name: Str, guess: Size) -> Size? {
+  if @tables.registers.get(guess) is some(register) and register.name == name { return guess }
+  try @tables.register_indexes.get(name)
+}
+
+internal fn Layout.slots_of(self, register: Placed) -> [Slot] { @tables.slots_of(register) }
 
 // Returns the index of the word that holds an address, if any register lies in that word.
 internal fn Layout.find_word(self, address: u64) -> Size? { @tables.directory.find(address) }
@@ -83,33 +108,60 @@ internal fn Layout.slot(self, field: FieldId) -> read Slot {
 
 fn is_name(name: Str) -> Bool { not name.is_empty() and not name.has('.') }
 
-fn Tables.add_register(edit self, register: Register, edit word_indexes: Map<u64, Size>) {
-  name = register.name
-  if not is_name(name) { fail InvalidLayout { name, flaw: :bad_name } }
-  if @registers.has(name) { fail InvalidLayout { name, flaw: :duplicate_name } }
-  bytes = Span.of_bytes(register.address, register.size)
-    else fail InvalidLayout { name, flaw: :bad_bytes }
-
-  word = word_indexes.get_or_insert(register.address >> 3, @words.size)
-  if word == @words.size { @words.push(Word.new(word)) }
-  if not @words[word].add_register(bytes) { fail InvalidLayout { name, flaw: :overlap } }
-  for field in register.fields { @add_field(word, slot_for(register, bytes, field)) }
-  @registers[name] = register
+fn Tables.slots_of(self, register: Placed) -> [Slot] {
+  @words[register.word].slots[register.first_slot..register.end_slot]
 }
 
-fn Tables.add_field(edit self, word: Size, slot: Slot) {
-  name = slot.path
-  if @fields.has(name) { fail InvalidLayout { name, flaw: :duplicate_name } }
-  @fields[name] = FieldId { word, slot: @words[word].slots.size, span: slot.span }
-  if not @words[word].add_field(slot) { fail InvalidLayout { name, flaw: :overlap } }
+// A register has at most 64 fields, so they need no index.
+fn Tables.field(self, path: Str) -> FieldId? {
+  (register_name, rest) = path.cut('.')
+  name = try rest
+  register = @registers[try @register_indexes.get(register_name)]
+  slots = @slots_of(register)
+  index = try slots.find_where(slot => slot.name == name)
+  FieldId { word: register.word, slot: register.first_slot + index, span: slots[index].span }
+}
+
+fn Tables.add_register(edit self, register: Register, edit word_indexes: Map<u64, Size>) {
+  Register { name, address, size, fields } = register
+  if not is_name(name) { fail InvalidLayout { name, flaw: :bad_name } }
+  if @register_indexes.has(name) { fail InvalidLayout { name, flaw: :duplicate_name } }
+  bytes = Span.of_bytes(address, size) else fail InvalidLayout { name, flaw: :bad_bytes }
+
+  index = word_indexes.get_or_insert(address >> 3, @words.size)
+  if index == @words.size { @words.push(Word.new(index)) }
+  edit word = @words[index]
+  if not word.add_register(bytes, fields.size) { fail InvalidLayout { name, flaw: :overlap } }
+  first_slot = word.slots.size
+  for field in fields { add_field(edit word, first_slot, register, bytes, field) }
+  end_slot = word.slots.size
+  @register_indexes[name] = @registers.size
+  @registers.push(Placed { name, address, size, word: index, first_slot, end_slot })
+}
+
+fn add_field(edit word: Word, first_slot: Size, register: Register, bytes: Span, field: Field) {
+  slot = slot_for(register, bytes, field)
+  span = slot.span
+  if word.slots[first_slot..].any(other => other.name == field.name) {
+    fail flawed(register, field, :duplicate_name)
+  }
+
+  if not word.add_field(slot) { fail flawed(register, field, :overlap) }
+  if field.trigger is some(trigger) {
+    word.add_trigger(trigger, path_of(register.name, field.name), span)
+  }
+}
+
+fn flawed(register: Register, field: Field, flaw: Flaw) -> InvalidLayout {
+  InvalidLayout { name: path_of(register.name, field.name), flaw }
 }
 
 fn Tables.add_lock(edit self, name: Str, key_path: Str) {
-  field = @fields.get(name) else panic("every field is added before any lock")
-  key = @fields.get(key_path) else fail InvalidLayout { name, flaw: :bad_lock }
+  field = @field(name) else panic("every field is added before any lock")
+  key = @field(key_path) else fail InvalidLayout { name, flaw: :bad_lock }
 
   // A guest could learn a hidden key by seeing whether its writes are ignored.
-  if not @words[key.word].slots[key.slot].field.access.is_readable {
+  if not @words[key.word].slots[key.slot].access.is_readable {
     fail InvalidLayout { name, flaw: :bad_lock }
   }
 
@@ -122,23 +174,27 @@ fn Tables.add_lock(edit self, name: Str, key_path: Str) {
 
 // Checks all that a field can get wrong by itself, and positions it in its register's word.
 fn slot_for(register: Register, bytes: Span, field: Field) -> Slot {
-  claim if succeeds {
+  tested claim if succeeds {
     first = bytes.shift + field.bit
-    identical(result.field, field) and result.span.shift == first and every bit in 0..64 {
+    result.span.shift == first and every bit in 0..64 {
       has_bit(result.span.mask, bit) == (first <= bit < first + field.width)
     }
   }
 
-  name = path_of(register.name, field.name)
-  if not is_name(field.name) { fail InvalidLayout { name, flaw: :bad_name } }
+  tested claim if succeeds {
+    result.access == field.access
+      and every value: u64 { result.permits(value) == field.allowed.permits(value) }
+  }
+
+  if not is_name(field.name) { fail flawed(register, field, :bad_name) }
   if field.bit < 0 or not 1 <= field.width <= 8 * register.size - field.bit {
-    fail InvalidLayout { name, flaw: :bad_bits }
+    fail flawed(register, field, :bad_bits)
   }
 
   span = Span.of_bits(bytes.shift + field.bit, field.width)
-  if limit_flaw(field, span) is some(flaw) { fail InvalidLayout { name, flaw } }
-  slot = Slot.new(name, field, span)
-  if not slot.can_hold(field.reset) { fail InvalidLayout { name, flaw: :bad_reset } }
+  if limit_flaw(field, span) is some(flaw) { fail flawed(register, field, flaw) }
+  slot = Slot.new(field, span)
+  if not slot.can_hold(field.reset) { fail flawed(register, field, :bad_reset) }
   slot
 }
 

@@ -40,6 +40,8 @@ pub fn Span.place(self, value: u64) -> u64 { (value <<% @shift) & @mask }
 
 pub fn Span.replace(self, bits: u64, value: u64) -> u64 { (bits & ~@mask) | @place(value) }
 
+pub fn Span.width(self) -> Int { @mask.count_ones() }
+
 pub fn Span.largest(self) -> u64 { @mask >> @shift }
 
 pub fn Span.fits(self, value: u64) -> Bool { value <= @largest() }

@@ -1,34 +1,12 @@
 // Registers are compiled in aligned words of eight bytes, so an access takes the same few
 // operations whether it covers part of a register, all of one or several small ones.
-import ./description { Field, Trigger }
+import ./description { Trigger }
 import ./locks { Lock, Locks }
 import ./screen { Screen }
+import ./slot { Slot }
 import ./triggers { Triggers }
 import ./value_set { ValueSet }
 import ./span { Span }
-
-// A field at its position in a word.
-pub type Slot {
-  pub readonly path: Text,
-  pub readonly field: Field,
-  pub readonly span: Span,
-  limit: ValueSet?,
-}
-  claim every value: u64 {
-    @field.allowed.permits(value) == (@limit?.allowed.permits(value) else true)
-  }
-
-pub fn Slot.new(path: Str, field: Field, span: Span) -> Slot {
-  claim identical(result.field, field) and result.span == span
-
-  limit = if field.allowed is :any { none } else { some(ValueSet.new(field.allowed)) }
-  Slot { path, field, span, limit }
-}
-
-pub fn Slot.can_hold(self, value: u64) -> Bool {
-  if @field.access is :reserved { return value == 0 }
-  @span.fits(value) and (@limit?.has(value) else true)
-}
 
 type Limit { span: Span, values: ValueSet }
 
@@ -75,34 +53,21 @@ pub type Word {
     if slot.is_hidden() { slot.span.mask & @readable == 0 }
   }
   claim every slot in @slots {
-    if slot.field.access is :reserved { slot.span.mask & ~@reserved == 0 }
+    if slot.access is :reserved { slot.span.mask & ~@reserved == 0 }
   }
   claim every slot in @slots {
-    if slot.limit is some(values) { @limits.has(Limit { span: slot.span, values }) }
+    if slot.limit is some(values) { @limits.has(Limit { span: slot.span, values: values.value }) }
   }
 
 spec fn Word.changeable(self) -> u64 { @stored | @cleared_by_one | @set_by_one | @cleared_by_read }
 
-pub spec fn Slot.is_host_owned(self) -> Bool {
-  @field.access is :read_only | :constant | :hidden | :reserved
-}
-
-// Whether a write has a forbidden value for this field. Bytes that it doesn't touch count as they
-// are.
-pub spec fn Slot.forbids(self, cell: Cell, touched: u64, data: u64) -> Bool {
-  offered = @span.extract((data & touched) | (cell.bits & ~touched))
-  (@field.access is :reserved and data & touched & @span.mask != 0)
-    or (@span.mask & touched != 0 and not @field.allowed.permits(offered))
-}
-
-pub spec fn Slot.is_hidden(self) -> Bool { @field.access is :hidden }
-
 pub fn Word.new(index: Size) -> Word { Word { locks: Locks.new(index) } }
 
 // Returns false, and changes nothing, if another register has one of these bytes.
-pub fn Word.add_register(edit self, bytes: Span) -> Bool {
+pub fn Word.add_register(edit self, bytes: Span, field_count: Size) -> Bool {
   if @mapped & bytes.mask != 0 { return false }
   @mapped |= bytes.mask
+  @slots.reserve_exact(field_count)
   true
 }
 
@@ -111,9 +76,9 @@ pub fn Word.add_field(edit self, take slot: Slot) -> Bool {
   mask = slot.span.mask
   if @occupied & mask != 0 { return false }
   @occupied |= mask
-  @reset |= slot.span.place(slot.field.reset)
-  if slot.field.access.is_readable { @readable |= mask }
-  match slot.field.access {
+  @reset |= slot.span.place(slot.reset)
+  if slot.access.is_readable { @readable |= mask }
+  match slot.access {
     :read_write => @stored |= mask
     :write_one_to_clear => @cleared_by_one |= mask
     :write_one_to_set => @set_by_one |= mask
@@ -133,14 +98,16 @@ pub fn Word.add_field(edit self, take slot: Slot) -> Bool {
     if other.is_host_owned() { other.span.mask & @changeable() == 0 }
   }
 
-  if slot.limit is some(values) { @limits.push(Limit { span: slot.span, values }) }
-  @screen.add(slot.span, slot.field.allowed)
-  if slot.field.trigger is some(trigger) { @add_trigger(trigger, slot.path, slot.span) }
+  if slot.limit is some(values) {
+    @limits.push(Limit { span: slot.span, values: values.value })
+    @screen.add(slot.span, values.allowed)
+  }
+
   @slots.push(slot)
   true
 }
 
-fn Word.add_trigger(edit self, trigger: Trigger, take path: Text, span: Span) {
+pub fn Word.add_trigger(edit self, trigger: Trigger, take path: Text, span: Span) {
   @triggers.add(path, span)
   mask = span.mask
   match trigger {
@@ -158,6 +125,9 @@ fn Word.add_trigger(edit self, trigger: Trigger, take path: Text, span: Span) {
 pub fn Word.add_lock(edit self, lock: Lock) { @locks.add(lock) }
 
 pub fn Word.reset_cell(self) -> Cell { Cell { bits: @reset, spent: 0 } }
+
+// The ones that a guest would see just after a reset.
+pub fn Word.visible_reset(self) -> u64 { @reset & @readable }
 
 // What the guest sees in these bytes.
 pub fn Word.visible(self, cell: Cell, bytes: Span) -> u64 {
@@ -183,7 +153,7 @@ pub fn Word.read(self, cell: Cell, touched: u64) -> Effect {
 // A write of `data` to the bytes in `touched`. Returns none if it contains a forbidden value.
 pub fn Word.write(self, cell: Cell, touched: u64, data: u64, locked: u64) -> Effect? {
   tested claim if result is not none {
-    every slot in @slots { not slot.forbids(cell, touched, data) }
+    every slot in @slots { not slot.forbids(cell.bits, touched, data) }
   }
 
   claim if result is some(effect) { effect.affected(cell) & ~touched == 0 }
