@@ -3,6 +3,7 @@ import ./description { Field, Register, path_of }
 import ./directory { Directory }
 import ./locks { Lock }
 import ./slot { Slot }
+import ./state
 import ./word { Word }
 import ./span { Span }
 
@@ -46,6 +47,7 @@ internal fn Placed.bit_of(self, slot: Slot) -> Int { slot.span.shift - 8 * Int(@
 
 type Tables {
   words: List<Word> = [],
+  reset_state: List<u64> = [],
   directory: Directory = Directory.new(Map()),
   registers: List<Placed> = [],
   register_indexes: Map<Text, Size> = Map(),
@@ -61,6 +63,7 @@ pub fn Layout.new(registers: [Register]) -> Layout fails InvalidLayout {
   tables.registers.reserve_exact(registers.size)
   for register in registers { tables.add_register(register, edit word_indexes) }
   tables.words.shrink_to_fit()
+  tables.reset_state = state.lay_out(edit tables.words)
   tables.directory = Directory.new(word_indexes)
 
   // Locks come last, since a field may be described before the one that locks it.
@@ -77,6 +80,8 @@ pub fn Layout.new(registers: [Register]) -> Layout fails InvalidLayout {
 pub fn Layout.field(self, path: Str) -> FieldId? { @tables.field(path) }
 
 internal fn Layout.words(self) -> [Word] { @tables.words }
+
+internal fn Layout.reset_state(self) -> [u64] { @tables.reset_state }
 
 // They're in the order that they were described.
 internal fn Layout.registers(self) -> [Placed] { @tables.registers }

@@ -1,11 +1,10 @@
 // The locks on one word's fields.
-import ./word { Cell }
 
 // While any of the `key` bits of the word at `key_word` is set, the `guarded` bits ignore writes.
 pub data Lock { key_word: Size, key: u64, guarded: u64 }
 
-inline fn Lock.locked(self, cells: [Cell]) -> u64 {
-  if cells[@key_word].bits & @key != 0 { @guarded } else { 0 }
+inline fn Lock.locked(self, state: [u64]) -> u64 {
+  if state[@key_word] & @key != 0 { @guarded } else { 0 }
 }
 
 // Few words have more than two keys. Testing two every time costs less than a mispredicted branch,
@@ -34,10 +33,10 @@ pub fn Locks.add(edit self, lock: Lock) {
 
 fn Lock.has_key_of(self, other: Lock) -> Bool { @key_word == other.key_word and @key == other.key }
 
-// The bits that are locked, given the state of every word.
-pub inline fn Locks.locked(self, cells: [Cell]) -> u64 {
-  var locked = @usual[0].locked(cells) | @usual[1].locked(cells)
-  for lock in @more { locked |= lock.locked(cells) }
+// The bits that are locked, given a guest's state.
+pub inline fn Locks.locked(self, state: [u64]) -> u64 {
+  var locked = @usual[0].locked(state) | @usual[1].locked(state)
+  for lock in @more { locked |= lock.locked(state) }
   locked
 }
 

@@ -3,7 +3,7 @@ import bytes { Bytes }
 import ./description { Access, path_of }
 import ./layout { Layout, Placed }
 import ./slot { Slot }
-import ./word { Cell }
+import ./state { cell_of }
 
 // It describes its own registers, so that a host can check it without the layout that saved it.
 // It includes the hidden fields, so keep it away from the guest.
@@ -52,16 +52,15 @@ pub fn Snapshot.mismatches(self, layout: Layout) -> List<Mismatch> {
 }
 
 // Fields that weren't saved get their reset values.
-internal fn Snapshot.cells_for(self, layout: Layout) -> List<Cell> fails Incompatible {
-  var cells = layout.words().map(word => word.reset_cell())
+internal fn Snapshot.state_for(self, layout: Layout) -> List<u64> fails Incompatible {
+  var state = copy layout.reset_state()
   mismatches = @compare(layout, (word, slot, field) => {
-    edit cell = cells[word]
-    cell.bits = slot.span.replace(cell.bits, field.value)
-    cell.spent = slot.span.replace(cell.spent, field.spent)
+    state[word] = slot.span.replace(state[word], field.value)
+    state[layout.words()[word].spent_at] |= slot.span.place(field.spent)
   })
 
   if not mismatches.is_empty() { fail Incompatible { mismatches } }
-  cells
+  state
 }
 
 // What a comparison has met so far. A name that the layout knows is ticked off by its position, so
@@ -192,10 +191,10 @@ fn Findings.add_new_bits(edit self, layout: Layout) {
   for (_, path) in take unsaved { @add(path, :new_bits) }
 }
 
-internal fn capture(layout: Layout, cells: [Cell]) -> Snapshot {
+internal fn capture(layout: Layout, state: [u64]) -> Snapshot {
   registers = layout.registers().map(register => {
     slots = layout.slots_of(register)
-    cell = cells[register.word]
+    cell = cell_of(state, layout.words(), register.word)
     var fields = List<SavedField>()
     fields.reserve_exact(slots.size)
     for slot in slots {

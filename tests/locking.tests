@@ -87,3 +87,19 @@ test "two locks at the same bit of different registers each guard their own fiel
   _ = bank.write(address, 1, 1)
   expect bank.write(16, 1, 0xff).value == expected
 }
+
+test "using up one write-once field uses up no other, however many there are" {
+  // Their places repeat, so some words can share the record of what's spent and some can't.
+  registers = List.filled_by(60, i => {
+    field = Field { name: "once", bit: 5 * (i % 12), width: 1 + i % 9, access: :write_once }
+    Register { name: "r{i}", address: 8 * u64(i), size: 8, fields: [field] }
+  })
+
+  var bank = Bank.new(Layout.new(registers))
+  for register in registers {
+    field = register.fields[0]
+    ones = ((u64(1) << field.width) - 1) << field.bit
+    expect bank.write(register.address, 8, u64.max_value()).value == ones
+    expect bank.write(register.address, 8, 0).value == ones
+  }
+}
