@@ -5,6 +5,10 @@ pub data Event { path: Text, bits: u64 }
 
 type Watched { path: Text, span: Span }
 
+inline fn Watched.event(self, bits: u64) -> Event {
+  Event { path: @path, bits: @span.extract(bits) }
+}
+
 // Few words have more than four. `first_masks` has theirs, padded with zeros, so that finding which
 // fields fired doesn't take an unpredictable branch for each.
 const usual_count = 4
@@ -24,9 +28,11 @@ pub inline fn Triggers.events(self, bits: u64) -> List<Event> {
   for i in 0..usual_count { fired |= u64(Int(@first_masks[i] & bits != 0)) << i }
   for i in usual_count..@fields.size { fired |= u64(Int(@fields[i].span.mask & bits != 0)) << i }
 
+  // Usually just one fired, and the list's allocation is quicker if its size is a constant.
+  if fired.is_power_of_two() { return [@fields[fired.trailing_zeros()].event(bits)] }
   List.filled_by(fired.count_ones(), _ => {
-    field = @fields[fired.trailing_zeros()]
+    index = fired.trailing_zeros()
     fired &= fired - 1
-    Event { path: field.path, bits: field.span.extract(bits) }
+    @fields[index].event(bits)
   })
 }
