@@ -57,7 +57,7 @@ pub fn Bank.new(take layout: Layout) -> Bank {
 pub fn Bank.reset(edit self) { @state.copy_from(@layout.reset_state()) }
 
 // The guest reads `size` bytes.
-pub fn Bank.read(edit self, address: u64, size: Int) -> Outcome fails Fault {
+pub inline fn Bank.read(edit self, address: u64, size: Int) -> Outcome fails Fault {
   tested claim @keeps_host_bits(old self)
   tested claim if succeeds { @shows_nothing_hidden(address, result.value) }
   tested claim if succeeds { @affects_only(address, size, old self, result) }
@@ -75,7 +75,7 @@ pub fn Bank.read(edit self, address: u64, size: Int) -> Outcome fails Fault {
 }
 
 // The guest writes the lowest `size` bytes of `value`.
-pub fn Bank.write(edit self, address: u64, size: Int, value: u64) -> Outcome fails Fault {
+pub inline fn Bank.write(edit self, address: u64, size: Int, value: u64) -> Outcome fails Fault {
   tested claim if (old self).is_forbidden(address, size, value) { fails }
   tested claim @keeps_host_bits(old self)
   tested claim if succeeds { @shows_nothing_hidden(address, result.value) }
@@ -106,7 +106,7 @@ fn Bank.locate(self, address: u64, size: Int) -> (Size, Span) fails Fault {
 
 // Lists the events of one of this bank's outcomes, in the order that their fields were described.
 // This allocates, and `Outcome.triggered` doesn't.
-pub fn Bank.events(self, outcome: Outcome) -> List<Event> {
+pub inline fn Bank.events(self, outcome: Outcome) -> List<Event> {
   @layout.words()[outcome.word].triggers.events(outcome.events)
 }
 

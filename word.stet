@@ -154,7 +154,7 @@ pub fn Word.read(self, cell: Cell, touched: u64) -> Effect {
 }
 
 // A write of `data` to the bytes in `touched`. Returns none if it contains a forbidden value.
-pub fn Word.write(self, cell: Cell, touched: u64, data: u64, locked: u64) -> Effect? {
+pub inline fn Word.write(self, cell: Cell, touched: u64, data: u64, locked: u64) -> Effect? {
   tested claim if result is not none {
     every slot in @slots { not slot.forbids(cell.bits, touched, data) }
   }
