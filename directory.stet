@@ -18,14 +18,14 @@ inline fn Hash.position(self, number: u64) -> Int { Int((number *% @factor) >> @
 // `entries` is a hash table with one place for each number. A word that finds its place taken is
 // only in `all`.
 pub type Directory { hash: Hash, entries: List<Entry>, pub readonly all: Map<u64, Size> }
-  tested claim agrees(@entries, @all)
+  claim agrees(@entries, @all)
 
 spec fn agrees(entries: [Entry], all: Map<u64, Size>) -> Bool {
   every entry in entries { entry == vacant or all.get(entry.number) == entry.index }
 }
 
 pub fn Directory.new(take all: Map<u64, Size>) -> Directory {
-  tested claim identical(result.all, old all)
+  claim identical(result.all, old all)
 
   // At most a third of the entries are used.
   bit_count = max(u64(3 * all.size).bit_width(), 1)
@@ -53,7 +53,7 @@ fn best_hash(numbers: [u64], bit_count: Int) -> Hash {
 }
 
 pub inline fn Directory.find(self, address: u64) -> Size? {
-  tested claim result == @all.get(address >> 3)
+  claim result == @all.get(address >> 3)
 
   number = address >> 3
   if @entries.get(@hash.position(number)) is some(entry) and entry.number == number {

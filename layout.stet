@@ -56,23 +56,34 @@ type Tables {
 // A compiled set of registers. It never changes, and its copies share their memory.
 pub type Layout { tables: Frozen<Tables> }
   claim every _, index in @tables.directory.all { index < @tables.words.size }
-  claim every word in @tables.words { word.locks.has_keys_below(@tables.words.size) }
+  claim has_keys_in_range(@tables.words)
+  claim state.has_room(@tables.words, @tables.reset_state.size)
+  claim state.shares_no_bits(@tables.words)
 
 pub fn Layout.new(registers: [Register]) -> Layout fails InvalidLayout {
   var tables = Tables {}, word_indexes = Map<u64, Size>()
   tables.registers.reserve_exact(registers.size)
-  for register in registers { tables.add_register(register, edit word_indexes) }
+  for register in registers {
+    invariant are_in_range(tables.words, word_indexes)
+
+    tables.add_register(register, edit word_indexes)
+  }
+
   tables.words.shrink_to_fit()
-  tables.reset_state = state.lay_out(edit tables.words)
-  tables.directory = Directory.new(word_indexes)
 
   // Locks come last, since a field may be described before the one that locks it.
   for register in registers {
+    invariant are_in_range(tables.words, word_indexes)
+
     for field in register.fields {
+      invariant are_in_range(tables.words, word_indexes)
+
       if field.locked_by is some(key) { tables.add_lock(path_of(register.name, field.name), key) }
     }
   }
 
+  tables.directory = Directory.new(word_indexes)
+  tables.reset_state = state.lay_out(edit tables.words)
   Layout { tables: Frozen.of(tables) }
 }
 
@@ -127,7 +138,17 @@ fn Tables.field(self, path: Str) -> FieldId? {
   FieldId { word: register.word, slot: register.first_slot + index, span: slots[index].span }
 }
 
+spec fn are_in_range(words: [Word], word_indexes: Map<u64, Size>) -> Bool {
+  has_keys_in_range(words) and every _, index in word_indexes { index < words.size }
+}
+
+spec fn has_keys_in_range(words: [Word]) -> Bool {
+  every word in words { word.locks.has_keys_below(words.size) }
+}
+
 fn Tables.add_register(edit self, register: Register, edit word_indexes: Map<u64, Size>) {
+  claim if are_in_range(old @words, old word_indexes) { are_in_range(@words, word_indexes) }
+
   Register { name, address, size, fields } = register
   if not is_name(name) { fail InvalidLayout { name, flaw: :bad_name } }
   if @register_indexes.has(name) { fail InvalidLayout { name, flaw: :duplicate_name } }
@@ -145,6 +166,8 @@ fn Tables.add_register(edit self, register: Register, edit word_indexes: Map<u64
 }
 
 fn add_field(edit word: Word, first_slot: Size, register: Register, bytes: Span, field: Field) {
+  claim identical(word.locks, old word.locks)
+
   slot = slot_for(register, bytes, field)
   span = slot.span
   if word.slots[first_slot..].any(other => other.name == field.name) {
@@ -162,6 +185,9 @@ fn flawed(register: Register, field: Field, flaw: Flaw) -> InvalidLayout {
 }
 
 fn Tables.add_lock(edit self, name: Str, key_path: Str) {
+  claim @words.size == old @words.size
+  claim if has_keys_in_range(old @words) { has_keys_in_range(@words) }
+
   field = @field(name) else panic("every field is added before any lock")
   key = @field(key_path) else fail InvalidLayout { name, flaw: :bad_lock }
 
@@ -179,14 +205,14 @@ fn Tables.add_lock(edit self, name: Str, key_path: Str) {
 
 // Checks all that a field can get wrong by itself, and positions it in its register's word.
 fn slot_for(register: Register, bytes: Span, field: Field) -> Slot {
-  tested claim if succeeds {
+  claim if succeeds {
     first = bytes.shift + field.bit
     result.span.shift == first and every bit in 0..64 {
       has_bit(result.span.mask, bit) == (first <= bit < first + field.width)
     }
   }
 
-  tested claim if succeeds {
+  claim if succeeds {
     result.access == field.access
       and every value: u64 { result.permits(value) == field.allowed.permits(value) }
   }

@@ -18,7 +18,7 @@ pub fn Locks.new(own_word: Size) -> Locks {
 
 // Fields that have the same key share an entry, so that a write tests each key once.
 pub fn Locks.add(edit self, lock: Lock) {
-  tested claim every count: Int {
+  claim every count: Int {
     if (old self).has_keys_below(count) and lock.key_word < count { @has_keys_below(count) }
   }
 

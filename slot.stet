@@ -14,8 +14,8 @@ pub type Slot {
 }
 
 pub fn Slot.new(field: Field, span: Span) -> Slot {
-  tested claim result.access == field.access and result.span == span
-  tested claim every value: u64 { result.permits(value) == field.allowed.permits(value) }
+  claim result.access == field.access and result.span == span
+  claim every value: u64 { result.permits(value) == field.allowed.permits(value) }
 
   Slot {
     name: field.name,

@@ -44,4 +44,9 @@ pub fn Span.width(self) -> Int { @mask.count_ones() }
 
 pub fn Span.largest(self) -> u64 { @mask >> @shift }
 
+// Whether the mask is one run of ones that starts at `shift`, as any field's is.
+pub fn Span.is_run(self) -> Bool {
+  @largest() <<% @shift == @mask and @mask != 0 and @largest() & (@largest() +% 1) == 0
+}
+
 pub fn Span.fits(self, value: u64) -> Bool { value <= @largest() }

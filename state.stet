@@ -8,12 +8,30 @@ const search_depth = 16
 
 // Gives each word a place for its spent bits, and returns the state that a guest starts with.
 pub fn lay_out(edit words: [Word]) -> List<u64> {
+  claim has_room(words, result.size) and shares_no_bits(words)
+  claim every index, word in words { identical(word.locks, (old words)[index].locks) }
+
   var taken = List<u64>()
   for index in 0..words.size {
-    mask = words[index].write_once
-    if mask != 0 {
-      words[index].place_spent_bits(words.size + take_room(edit taken, mask))
+    invariant every i in 0..words.size { identical(words[i].locks, (old words)[i].locks) }
+    invariant every i in 0..index {
+      word = words[i]
+      if word.write_once == 0 {
+        word.spent_at == i
+      } else {
+        words.size <= word.spent_at < words.size + taken.size
+          and word.write_once & ~taken[word.spent_at - words.size] == 0
+      }
     }
+
+    invariant every i in 0..index {
+      every j in 0..i { are_apart(words[i], words[j]) }
+    }
+
+    // A word with no write-once field refers to its own bits, which a write has to load anyway.
+    mask = words[index].write_once
+    at = if mask == 0 { index } else { words.size + take_room(edit taken, mask) }
+    words[index].place_spent_bits(at)
   }
 
   var state = words.map(word => word.reset)
@@ -23,6 +41,10 @@ pub fn lay_out(edit words: [Word]) -> List<u64> {
 
 // Returns the index of a number that had none of these bits, and now has them all.
 fn take_room(edit taken: List<u64>, mask: u64) -> Size {
+  claim result < taken.size and taken.size >= old taken.size and mask & ~taken[result] == 0
+  claim if result < old taken.size { (old taken)[result] & mask == 0 }
+  claim every index, bits in old taken { bits & ~taken[index] == 0 }
+
   for index in max(taken.size - search_depth, 0)..taken.size {
     if taken[index] & mask == 0 {
       taken[index] |= mask
@@ -32,6 +54,23 @@ fn take_room(edit taken: List<u64>, mask: u64) -> Size {
 
   taken.push(mask)
   taken.size - 1
+}
+
+// Whether a state of this size has each word's bits, and apart from those, its spent bits.
+pub spec fn has_room(words: [Word], size: Int) -> Bool {
+  words.size <= size and every word in words {
+    word.spent_at < size and (word.write_once == 0 or word.spent_at >= words.size)
+  }
+}
+
+pub spec fn shares_no_bits(words: [Word]) -> Bool {
+  every i in 0..words.size {
+    every j in 0..i { are_apart(words[i], words[j]) }
+  }
+}
+
+spec fn are_apart(a: Word, b: Word) -> Bool {
+  a.spent_at != b.spent_at or a.write_once & b.write_once == 0
 }
 
 pub inline fn cell_of(state: [u64], words: [Word], index: Size) -> Cell {
