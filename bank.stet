@@ -92,6 +92,8 @@ pub inline fn Bank.write(edit self, address: u64, size: Int, value: u64) -> Outc
     else fail :forbidden_value
   @state[index] = effect.cell.bits
   if effect.cell.spent != before.spent { @state[word.spent_at] |= effect.cell.spent }
+
+  // Another word may keep its spent bits in the same number, but never in the same bits.
   prove every other, neighbor in @layout.words() {
     if other != index and neighbor.spent_at == word.spent_at {
       neighbor.write_once & word.write_once == 0

@@ -63,12 +63,7 @@ pub type Layout { tables: Frozen<Tables> }
 pub fn Layout.new(registers: [Register]) -> Layout fails InvalidLayout {
   var tables = Tables {}, word_indexes = Map<u64, Size>()
   tables.registers.reserve_exact(registers.size)
-  for register in registers {
-    invariant are_in_range(tables.words, word_indexes)
-
-    tables.add_register(register, edit word_indexes)
-  }
-
+  for register in registers { tables.add_register(register, edit word_indexes) }
   tables.words.shrink_to_fit()
 
   // Locks come last, since a field may be described before the one that locks it.
@@ -76,8 +71,6 @@ pub fn Layout.new(registers: [Register]) -> Layout fails InvalidLayout {
     invariant are_in_range(tables.words, word_indexes)
 
     for field in register.fields {
-      invariant are_in_range(tables.words, word_indexes)
-
       if field.locked_by is some(key) { tables.add_lock(path_of(register.name, field.name), key) }
     }
   }

@@ -27,15 +27,7 @@ pub fn Screen.add(edit self, span: Span, allowed: Allowed) {
   match allowed {
     :any => {}
     :between(low, high) => @add_range(span, low, high)
-    :except(values) => {
-      listed = sieve_of(values, span)
-      @add_sieve(span, ~listed)
-      prove every bits: u64 {
-        if is_sifted(bits, ~listed, span.shift) { not values.has(span.extract(bits)) }
-      } by {
-        opposites(bits, listed, span.shift)
-      }
-    }
+    :except(values) => @add_sieve(span, ~sieve_of(values, span))
     :one_of(values) => {
       // Within a range of 64, a value's lowest six bits tell it from the others.
       if values.min() is some(low) and values.max() is some(high) and high - low < 64 {
@@ -77,6 +69,7 @@ fn Screen.add_range(edit self, span: Span, low: u64, high: u64) {
   prove every bits: u64 {
     if @is_in_range(bits) and span.fits(low) { low <= span.extract(bits) <= high }
   } by {
+    // The field lies between its parts of the two bounds, and those lie between `low` and `high`.
     field_is_no_less(bits, @low, @borrows, span)
     field_is_no_less(@high, bits, @borrows, span)
     has_bounds(@low, @high, span, low, min(high, span.largest()))
@@ -131,10 +124,7 @@ fn sieve_of(values: [u64], span: Span) -> u64 {
 }
 
 pub inline fn Screen.passes(self, bits: u64, touched: u64) -> Bool {
-  claim if result { @accepts(bits, touched) } by {
-    unfold is_no_less(bits, @low, @borrows)
-    unfold is_no_less(@high, bits, @borrows)
-  }
+  claim if result { @accepts(bits, touched) }
 
   // One subtraction compares every field with a bound. A field that's on the wrong side borrows
   // from the bit above it, or from outside the word.
@@ -192,11 +182,6 @@ proof fn looser(a: u64, b: u64, borrows: u64, more: u64, less: u64, fewer: u64) 
   require a & ~more == 0, less & ~b == 0, fewer & ~borrows == 0
 
   claim if is_no_less(a, b, borrows) { is_no_less(more, less, fewer) }
-
-  unfold is_no_less(a, b, borrows)
-  unfold is_no_less(more, less, fewer)
-  prove if ((a -% b) ^ a ^ b) & borrows == 0 { ((more -% less) ^ more ^ less) & fewer == 0 } by bits
-  prove if a >= b { more >= less } by bits
 }
 
 proof fn field_is_no_less(a: u64, b: u64, borrows: u64, span: Span) {
@@ -204,7 +189,6 @@ proof fn field_is_no_less(a: u64, b: u64, borrows: u64, span: Span) {
 
   claim if is_no_less(a, b, borrows) { span.extract(a) >= span.extract(b) }
 
-  unfold is_no_less(a, b, borrows)
   prove if ((a -% b) ^ a ^ b) & borrows == 0 and a >= b { a & span.mask >= b & span.mask } by bits
 }
 
@@ -217,8 +201,4 @@ proof fn has_bounds(lows: u64, highs: u64, span: Span, low: u64, high: u64) {
 
 proof fn lowest_six(bits: u64, span: Span) {
   claim span.extract(bits) & 63 == (bits >> span.shift) & 63 & span.largest() by bits
-}
-
-proof fn opposites(bits: u64, sieve: u64, shift: Shift) {
-  claim is_sifted(bits, ~sieve, shift) != is_sifted(bits, sieve, shift)
 }

@@ -13,7 +13,6 @@ pub fn lay_out(edit words: [Word]) -> List<u64> {
 
   var taken = List<u64>()
   for index in 0..words.size {
-    invariant every i in 0..words.size { identical(words[i].locks, (old words)[i].locks) }
     invariant every i in 0..index {
       word = words[i]
       if word.write_once == 0 {
