@@ -76,10 +76,25 @@ The last four are the ones that the host owns. A field can also have:
 A Bank is a plain value with one owner. If several virtual CPUs share one, keep it in a shared type.
 
 ## Speed
-bench/main.stet measures these, on one core of an x86-64 server. A read takes about 6 ns, a write
-about 10 ns, and a write with a limit and a lock about 17 ns. Each limit or lock key in the same 8
-bytes adds a test. A register that's over 64 KiB above the lowest one is found by hashing, for about
-6 ns more. A layout of 100,000 registers compiles in 0.4 s, and is saved and restored in 1 s.
+These were measured on one core of a 2.3 GHz x86-64 server, where a mispredicted branch costs 16 ns.
+
+bench/busy_host.stet has 256 banks of a layout with 400 registers and 2,000 fields. They take 200
+million mixed accesses, and each bank is moved to another host ten times. The peak is 5.4 MB, of
+which each bank has under 3 KB.
+
+| In that load | Time |
+|-|-|
+| An access with the host's own work, if it asks `outcome.triggered` | 36 ns |
+| The same, if it calls `bank.events`, which allocates | 46 ns |
+| Saving, encoding, decoding, checking and restoring one bank | 0.4 ms |
+
+bench/main.stet times one kind of access at a time, which the processor can predict. A read takes
+about 5 ns and a write about 17 ns, whether the registers are close or far apart. A layout of
+100,000 registers compiles in 0.15 s, and is saved and restored in 0.2 s.
+
+Every write makes the same tests, which cover all of the ranges in its 8 bytes, two lists and two
+lock keys. More lists or keys than that take a slower path, and so does a `:one_of` whose values are
+64 or more apart. `layout.field` takes up to about 80 ns for a register of 8 fields, so keep its ids.
 
 ## What's proved
 For any compiled layout and any guest access:
@@ -101,5 +116,6 @@ A field's mask is also proved to cover just the bits that were described.
 - That a hidden field doesn't affect events or rejections.
 - The host's calls, saving, checking and restoring.
 
-Most of these are compared with a bit-by-bit model, on random layouts. The host's `get` and `set`
-check at run time that a `FieldId` stands for a field of the bank's layout, and panic if it doesn't.
+Most of these are compared with a bit-by-bit model, on random layouts and on snapshots that are
+altered at random. The host's `get` and `set` check at run time that a `FieldId` stands for a field
+of the bank's layout, and panic if it doesn't.
