@@ -36,9 +36,7 @@ pub fn ValueSet.has(self, value: u64) -> Bool {
 }
 
 fn search(allowed: Allowed, value: u64) -> Bool {
-  proved require is_sorted(allowed)
-
-  claim result == allowed.permits(value)
+  claim if is_sorted(allowed) { result == allowed.permits(value) }
 
   match allowed {
     :any => true
