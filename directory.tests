@@ -1,4 +1,5 @@
 import random
+import ./tests/samples { sample_large_registers, words_of }
 
 fn directory_of(numbers: [u64]) -> Directory {
   var indexes = Map<u64, Size>()
@@ -39,4 +40,10 @@ test "scattered registers are found, though some get no entry" {
   directory = directory_of(numbers)
   expect directory.overflow() > 0
   expect_to_find(directory, numbers)
+}
+
+test "the large layouts that other tests use have words that get no entry" {
+  var rng = random.new(each(u64(0), 1, 2, 3))
+  numbers = words_of(sample_large_registers(edit rng)).map(address => address / 8)
+  expect directory_of(numbers).overflow() > 0
 }

@@ -4,7 +4,8 @@ import random { Rng }
 import ./helpers { id }
 import ./model { Model, Reply, number_of }
 import ./model_snapshot { plain_mismatches, plain_restore, plain_save }
-import ./samples { alter_snapshot, sample_bits, sample_bytes, sample_registers }
+import ./samples { alter_snapshot, few_words, sample_bits, sample_bytes, sample_registers }
+import ./samples { sample_large_registers, words_of }
 
 type Answer = accepted(Reply) | rejected(Fault)
 
@@ -29,8 +30,8 @@ fn refusal(change: fn() fails InvalidValue) -> InvalidValue? {
   none
 }
 
-fn compare_guest_access(edit rng: Rng, edit bank: Bank, edit model: Model) {
-  (address, size) = sample_bytes(edit rng)
+fn compare_guest_access(edit rng: Rng, edit bank: Bank, edit model: Model, words: [u64]) {
+  (address, size) = sample_bytes(edit rng, words)
   if rng.chance(0.3) {
     real = answer(() => reply_of(bank.read(address, size), bank, model))
     expect real == answer(() => model.read(address, size))
@@ -71,18 +72,47 @@ test "a bank agrees with the plain model, on any layout" (seed: u64) {
       }
       1 => bank = migrated(bank, registers, edit rng)
       2..=10 => compare_host_change(edit rng, edit bank, edit model)
-      else => compare_guest_access(edit rng, edit bank, edit model)
+      else => compare_guest_access(edit rng, edit bank, edit model, few_words)
     }
 
     for item in model.fields { expect bank.get(id(bank, item.path)) == number_of(item.bits) }
   }
 }
 
+test "a large bank agrees with the plain model in every word, before and after it moves" (
+  seed: u64,
+) {
+  var rng = random.new(seed)
+  registers = sample_large_registers(edit rng)
+  var bank = Bank.new(Layout.new(registers)), model = Model.new(registers)
+  for _ in 0..3 {
+    for word in words_of(registers) {
+      compare_guest_access(edit rng, edit bank, edit model, [word])
+      if rng.chance(0.2) { compare_host_change(edit rng, edit bank, edit model) }
+    }
+
+    // Each move puts the registers in another order.
+    saved = bank.save().registers.sorted_by(register => register.name)
+    expect saved == plain_save(model).registers.sorted_by(register => register.name)
+    bank = migrated(bank, registers, edit rng)
+  }
+}
+
 test "saving, checking and restoring agree with the plain model, on any snapshot" (seed: u64) {
   var rng = random.new(seed)
   registers = sample_registers(edit rng)
+  compare_snapshots(edit rng, registers, few_words)
+}
+
+test "saving, checking and restoring agree with the plain model, on a large layout" (seed: u64) {
+  var rng = random.new(seed)
+  registers = sample_large_registers(edit rng)
+  compare_snapshots(edit rng, registers, words_of(registers))
+}
+
+fn compare_snapshots(edit rng: Rng, registers: [Register], words: [u64]) {
   var bank = Bank.new(Layout.new(registers)), model = Model.new(registers)
-  for _ in 0..20 { compare_guest_access(edit rng, edit bank, edit model) }
+  for _ in 0..max(20, words.size) { compare_guest_access(edit rng, edit bank, edit model, words) }
   expect bank.save() == plain_save(model)
 
   described = if rng.chance(0.5) { copy registers } else { rng.sample(registers, registers.size) }
@@ -99,7 +129,7 @@ test "saving, checking and restoring agree with the plain model, on any snapshot
       expect target.restore(saved) fails Incompatible(e) and e.mismatches == mismatches
     }
 
-    compare_guest_access(edit rng, edit target, edit target_model)
+    compare_guest_access(edit rng, edit target, edit target_model, words)
     expect target.save() == plain_save(target_model)
   }
 }
@@ -117,7 +147,7 @@ test "a guest can't tell two banks apart by their hidden fields" (seed: u64) {
       }
     }
 
-    (address, size) = sample_bytes(edit rng)
+    (address, size) = sample_bytes(edit rng, few_words)
     value = sample_bits(edit rng, 64)
     written = answer(() => reply_of(first.write(address, size, value), first, model))
     expect written == answer(() => reply_of(second.write(address, size, value), second, model))

@@ -3,18 +3,18 @@ import guestregs { Access, Allowed, Field, Register, SavedField, Snapshot, Trigg
 import random { Rng }
 
 // Two neighbors, one a little way off, and two that are far apart.
-const word_addresses: [u64; 5] = [0x1000, 0x1008, 0x1040, 0x40_0000_0000, u64.max_value() - 7]
+pub const few_words: [u64; 5] = [0x1000, 0x1008, 0x1040, 0x40_0000_0000, u64.max_value() - 7]
 
 // Registers of any size, with gaps between them and between their fields, in no order.
 pub fn sample_registers(edit rng: Rng) -> List<Register> {
   var registers = List<Register>()
-  for start in word_addresses {
+  for start in few_words {
     var byte = 0
     while byte < 8 {
       size = if rng.chance(0.3) { 8 - byte } else { rng.between(1, 8 - byte) }
       if rng.chance(0.7) {
         name = "r{registers.size}"
-        fields = sample_fields(edit rng, 8 * size)
+        fields = sample_fields(edit rng, 8 * size, Access.all, 0.85)
         registers.push(Register { name, address: start + u64(byte), size, fields })
       }
 
@@ -22,13 +22,40 @@ pub fn sample_registers(edit rng: Rng) -> List<Register> {
     }
   }
 
-  add_locks(edit rng, edit registers)
+  // There are only a few keys, so that fields often share one.
+  add_locks(edit rng, edit registers, 4)
   rng.shuffle(edit registers)
   registers
 }
 
-// There are only a few keys, so that fields often share one.
-fn add_locks(edit rng: Rng, edit registers: [Register]) {
+// Enough scattered words for some to collide in the directory. They have so many write-once fields
+// that their spent bits both share numbers and overflow them. Most words have few fields, to keep
+// the model quick, but some are crowded with locks, limits and triggers.
+pub fn sample_large_registers(edit rng: Rng) -> List<Register> {
+  accesses = List.filled(6, Access.write_once) + [Access.read_write] + copy Access.all
+  var registers = List<Register>()
+  for _ in 0..85 {
+    start = rng.next() & ~u64(7)
+    density = if rng.chance(0.1) { 1.0 } else { 0.3 }
+    size = pick(edit rng, [8, 4])
+    for byte in 0..8 by size {
+      name = "r{registers.size}"
+      fields = sample_fields(edit rng, 8 * size, accesses, density)
+      registers.push(Register { name, address: start + u64(byte), size, fields })
+    }
+  }
+
+  add_locks(edit rng, edit registers, 40)
+  rng.shuffle(edit registers)
+  registers
+}
+
+// The address of each word that has a register.
+pub fn words_of(registers: [Register]) -> List<u64> {
+  Set.of(registers.map(register => register.address / 8 * 8)).keys()
+}
+
+fn add_locks(edit rng: Rng, edit registers: [Register], key_count: Size) {
   var paths = List<Text>()
   for register in registers {
     for field in register.fields {
@@ -36,7 +63,7 @@ fn add_locks(edit rng: Rng, edit registers: [Register]) {
     }
   }
 
-  keys = rng.sample(paths, min(paths.size, 4))
+  keys = rng.sample(paths, min(paths.size, key_count))
   for edit register in registers {
     for edit field in register.fields {
       if rng.chance(0.3) { field.locked_by = rng.choice(keys) }
@@ -44,12 +71,13 @@ fn add_locks(edit rng: Rng, edit registers: [Register]) {
   }
 }
 
-fn sample_fields(edit rng: Rng, bit_count: Int) -> List<Field> {
+fn sample_fields(edit rng: Rng, bit_count: Int, accesses: [Access], density: F64) -> List<Field> {
   var fields = List<Field>(), bit = 0
   while bit < bit_count {
     width = min(rng.between(1, pick(edit rng, [1, 4, 12, 24, 200])), bit_count - bit)
-    if rng.chance(0.85) {
-      fields.push(sample_field(edit rng, "f{fields.size}", bit, width))
+    if rng.chance(density) {
+      access = pick(edit rng, accesses)
+      fields.push(sample_field(edit rng, "f{fields.size}", bit, width, access))
     }
 
     bit += width
@@ -59,8 +87,7 @@ fn sample_fields(edit rng: Rng, bit_count: Int) -> List<Field> {
   fields
 }
 
-fn sample_field(edit rng: Rng, name: Str, bit: Int, width: Int) -> Field {
-  access = pick(edit rng, Access.all)
+fn sample_field(edit rng: Rng, name: Str, bit: Int, width: Int, access: Access) -> Field {
   reset = if access is :reserved { 0 } else { sample_bits(edit rng, width) }
   is_limited = access is :read_write | :write_once and rng.chance(0.5)
   allowed = if is_limited { sample_limit(edit rng, width, reset) } else { Allowed.any }
@@ -85,13 +112,13 @@ pub fn sample_bits(edit rng: Rng, width: Int) -> u64 {
 }
 
 // An address and a size, which now and then cross into another word or miss every register.
-pub fn sample_bytes(edit rng: Rng) -> (u64, Int) {
+pub fn sample_bytes(edit rng: Rng, words: [u64]) -> (u64, Int) {
   if rng.chance(0.1) {
-    return (pick(edit rng, word_addresses) +% u64.wrap(rng.between(-16, 16)), rng.between(0, 9))
+    return (pick(edit rng, words) +% u64.wrap(rng.between(-16, 16)), rng.between(0, 9))
   }
 
   byte = rng.below(8)
-  (pick(edit rng, word_addresses) + u64(byte), rng.between(1, 8 - byte))
+  (pick(edit rng, words) + u64(byte), rng.between(1, 8 - byte))
 }
 
 // Makes one change, as another host or a damaged file might. Some of them are harmless.
