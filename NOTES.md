@@ -29,6 +29,9 @@
   Being locked doesn't use up a write-once field.
 - The host's `set` triggers no event, and neither uses up a write-once field nor opens it again.
 - A reset value has to be allowed, and so does a value that the host sets.
+- Two layouts share their ids if they describe the same registers and fields in the same order, with
+  the same names, places and access. `get` and `set` panic on any other layout's id, and `events` on
+  its outcome. An outcome has no events for its fields.
 - A name can't be empty or have a dot.
 - To be restored, each saved register has to keep its name, address and size, and each saved field
   its name, bits, access and lock. A constant has to keep its value, and any other value has to be

@@ -64,7 +64,7 @@ The last four are the ones that the host owns. A field can also have:
 | Call | What it does |
 |-|-|
 | `Layout.new(registers)` | Compiles descriptions, or fails with the first mistake. Copies share memory. |
-| `layout.field("register.field")` | Returns a `FieldId`. Look it up once, and use it with that layout alone. |
+| `layout.field("register.field")` | Returns a `FieldId`. Look it up once, and use it with that layout. `layout.has(id)` says whether it fits another. |
 | `bank.read(address, size)`, `bank.write(address, size, value)` | A guest's access. It returns an `Outcome`, or fails with `:bad_bytes`, `:unmapped` or `:forbidden_value`. |
 | `outcome.value` | What the guest read, or for a write, what it would read there next. |
 | `outcome.has_events()`, `triggered(field)`, `event_bits(field)` | Test for events, without allocating. `bank.events(outcome)` lists them. |
@@ -117,5 +117,5 @@ A field's mask is also proved to cover just the bits that were described.
 - The host's calls, saving, checking and restoring.
 
 Most of these are compared with a bit-by-bit model, on random layouts and on snapshots that are
-altered at random. The host's `get` and `set` check at run time that a `FieldId` stands for a field
+altered at random. The host's `get` and `set` check at run time that a `FieldId` has the fingerprint
 of the bank's layout, and panic if it doesn't.

@@ -32,6 +32,7 @@ pub type Outcome {
   // The accessed bytes as the guest sees them, with the first in the lowest bits. For a write, this
   // is what they hold afterward.
   pub readonly value: u64,
+  fingerprint: u64,  // Its layout's.
   word: Size,
   events: u64,
 }
@@ -41,8 +42,10 @@ pub fn Outcome.has_events(self) -> Bool { @events != 0 }
 pub fn Outcome.triggered(self, field: FieldId) -> Bool { @event_bits(field) != 0 }
 
 // The bits of a field that triggered its event, counted from the field's own lowest bit.
+// Another layout's field has none.
 pub fn Outcome.event_bits(self, field: FieldId) -> u64 {
-  if field.word == @word { field.span.extract(@events) } else { 0 }
+  is_here = field.fingerprint == @fingerprint and field.word == @word
+  if is_here { field.span.extract(@events) } else { 0 }
 }
 
 pub type Bank { pub readonly layout: Layout, state: List<u64> }
@@ -71,7 +74,7 @@ pub inline fn Bank.read(edit self, address: u64, size: Int) -> Outcome fails Fau
   before = Cell { bits: @state[index], spent: 0 }  // What's spent doesn't matter to a read.
   effect = word.read(before, bytes.mask)
   @state[index] = effect.cell.bits
-  Outcome { value: word.visible(before, bytes), word: index, events: effect.events }
+  @outcome(index, word.visible(before, bytes), effect.events)
 }
 
 // The guest writes the lowest `size` bytes of `value`.
@@ -124,7 +127,7 @@ pub inline fn Bank.write(edit self, address: u64, size: Int, value: u64) -> Outc
   }
 
   prove @cell_at(index) == effect.cell
-  Outcome { value: word.visible(effect.cell, bytes), word: index, events: effect.events }
+  @outcome(index, word.visible(effect.cell, bytes), effect.events)
 }
 
 fn Bank.locate(self, address: u64, size: Int) -> (Size, Span) fails Fault {
@@ -134,9 +137,15 @@ fn Bank.locate(self, address: u64, size: Int) -> (Size, Span) fails Fault {
   (index, bytes)
 }
 
+inline fn Bank.outcome(self, word: Size, value: u64, events: u64) -> Outcome {
+  Outcome { value, fingerprint: @layout.fingerprint(), word, events }
+}
+
 // Lists the events of one of this bank's outcomes, in the order that their fields were described.
 // This allocates, and `Outcome.triggered` doesn't.
 pub inline fn Bank.events(self, outcome: Outcome) -> List<Event> {
+  require outcome.fingerprint == @layout.fingerprint()
+
   @layout.words()[outcome.word].triggers.events(outcome.events)
 }
 

@@ -1,4 +1,6 @@
 // What a host writes to describe its registers.
+import fnv
+import splitmix
 
 // How a field responds to the guest.
 pub table Access     | is_readable: Bool | is_settable_by_host: Bool {
@@ -58,3 +60,22 @@ pub data Register { name: Text, address: u64, size: Int, fields: List<Field> }
 
 // The name by which a field is known outside its register.
 pub fn path_of(register: Str, field: Str) -> Text { "{register}.{field}" }
+
+// A hash of all that decides which field an id stands for: the order of the registers and fields,
+// and their names, places and access.
+pub fn fingerprint_of(registers: [Register]) -> u64 {
+  var hash = u64(0)
+  for Register { name, address, size, fields } in registers {
+    mix_in(edit hash, [fnv.hash_64(name), address, u64.wrap(size), u64(fields.size)])
+    for field in fields {
+      Field { bit, width, access, .. } = field
+      mix_in(edit hash, [fnv.hash_64(field.name), u64.wrap(bit), u64.wrap(width), u64(Int(access))])
+    }
+  }
+
+  hash
+}
+
+fn mix_in(edit hash: u64, numbers: [u64; 4]) {
+  for number in numbers { hash = splitmix.mix(hash ^ number) }
+}
