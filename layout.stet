@@ -223,10 +223,7 @@ fn slot_for(register: Register, bytes: Span, field: Field) -> Slot {
     }
   }
 
-  claim if succeeds {
-    result.access == field.access
-      and every value: u64 { result.permits(value) == field.allowed.permits(value) }
-  }
+  claim if succeeds { result.is_compiled_from(field) }
 
   if not is_name(field.name) { fail flawed(register, field, :bad_name) }
   if field.bit < 0 or not 1 <= field.width <= 8 * register.size - field.bit {
@@ -235,9 +232,7 @@ fn slot_for(register: Register, bytes: Span, field: Field) -> Slot {
 
   span = Span.of_bits(bytes.shift + field.bit, field.width)
   if limit_flaw(field, span) is some(flaw) { fail flawed(register, field, flaw) }
-  slot = Slot.new(field, span)
-  if not slot.can_hold(field.reset) { fail flawed(register, field, :bad_reset) }
-  slot
+  Slot.new(field, span) else fail flawed(register, field, :bad_reset)
 }
 
 // Either flaw means that a limit wouldn't stop the writes that its author meant it to.

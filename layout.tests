@@ -7,7 +7,7 @@ test "the large layouts that other tests use take the paths that small ones don'
   words = layout.words()
 
   // Many words share a record of spent bits, and there are more records than a search looks at.
-  records = words.filter(word => word.write_once != 0).map(word => word.spent_at)
+  records = words.filter(word => word.masks.write_once != 0).map(word => word.spent_at)
   expect records.any(record => records.count(other => other == record) >= 4)
   expect Set.of(records).size > 16
 

@@ -15,11 +15,11 @@ pub fn lay_out(edit words: [Word]) -> List<u64> {
   for index in 0..words.size {
     invariant every i in 0..index {
       word = words[i]
-      if word.write_once == 0 {
+      if word.masks.write_once == 0 {
         word.spent_at == i
       } else {
         words.size <= word.spent_at < words.size + taken.size
-          and word.write_once & ~taken[word.spent_at - words.size] == 0
+          and word.masks.write_once & ~taken[word.spent_at - words.size] == 0
       }
     }
 
@@ -28,7 +28,7 @@ pub fn lay_out(edit words: [Word]) -> List<u64> {
     }
 
     // A word with no write-once field refers to its own bits, which a write has to load anyway.
-    mask = words[index].write_once
+    mask = words[index].masks.write_once
     at = if mask == 0 { index } else { words.size + take_room(edit taken, mask) }
     words[index].place_spent_bits(at)
   }
@@ -58,7 +58,7 @@ fn take_room(edit taken: List<u64>, mask: u64) -> Size {
 // Whether a state of this size has each word's bits, and apart from those, its spent bits.
 pub spec fn has_room(words: [Word], size: Int) -> Bool {
   words.size <= size and every word in words {
-    word.spent_at < size and (word.write_once == 0 or word.spent_at >= words.size)
+    word.spent_at < size and (word.masks.write_once == 0 or word.spent_at >= words.size)
   }
 }
 
@@ -69,10 +69,10 @@ pub spec fn shares_no_bits(words: [Word]) -> Bool {
 }
 
 spec fn are_apart(a: Word, b: Word) -> Bool {
-  a.spent_at != b.spent_at or a.write_once & b.write_once == 0
+  a.spent_at != b.spent_at or a.masks.write_once & b.masks.write_once == 0
 }
 
 pub inline fn cell_of(state: [u64], words: [Word], index: Size) -> Cell {
   word = words[index]
-  Cell { bits: state[index], spent: state[word.spent_at] & word.write_once }
+  Cell { bits: state[index], spent: state[word.spent_at] & word.masks.write_once }
 }
