@@ -1,10 +1,12 @@
 // Checks a host's descriptions, and compiles them into words.
+part filing
+
 import ./description { Access, Field, Register, fingerprint_of, path_of }
 import ./directory { Directory }
 import ./locks { Lock }
 import ./slot { Slot }
 import ./state
-import ./word { Word }
+import ./word { Word, have_same_fields }
 import ./span { Span }
 
 pub table Flaw   | explanation: Str {
@@ -62,28 +64,40 @@ type Tables {
 
 // A compiled set of registers. It never changes, and its copies share their memory.
 pub type Layout { tables: Frozen<Tables> }
-  claim every _, index in @tables.directory.all { index < @tables.words.size }
+  claim @tables.is_filed(@tables.directory.all)
   claim has_keys_in_range(@tables.words)
   claim state.has_room(@tables.words, @tables.reset_state.size)
   claim state.shares_no_bits(@tables.words)
 
 pub fn Layout.new(registers: [Register]) -> Layout fails InvalidLayout {
+  claim if succeeds { result.is_compiled_from(registers) }
+
   var tables = Tables { fingerprint: fingerprint_of(registers) }, word_indexes = Map<u64, Size>()
   tables.registers.reserve_exact(registers.size)
-  for register in registers { tables.add_register(register, edit word_indexes) }
+  for done, register in registers {
+    invariant tables.is_filed(word_indexes) and has_keys_in_range(tables.words)
+    invariant are_compiled_from(tables.words, tables.registers, registers[..done])
+
+    tables.add_register(register, edit word_indexes)
+  }
+
   tables.words.shrink_to_fit()
 
   // Locks come last, since a field may be described before the one that locks it.
+  spec unlocked = tables
   for register in registers {
-    invariant are_in_range(tables.words, word_indexes)
+    invariant tables.has_fields_of(unlocked) and has_keys_in_range(tables.words)
 
     for field in register.fields {
+      invariant tables.has_fields_of(unlocked) and has_keys_in_range(tables.words)
+
       if field.locked_by is some(key) { tables.add_lock(path_of(register.name, field.name), key) }
     }
   }
 
   tables.directory = Directory.new(word_indexes)
   tables.reset_state = state.lay_out(edit tables.words)
+  prove have_same_fields(tables.words, unlocked.words)
   Layout { tables: Frozen.of(tables) }
 }
 
@@ -149,16 +163,25 @@ fn Tables.field(self, path: Str) -> FieldId? {
   }
 }
 
-spec fn are_in_range(words: [Word], word_indexes: Map<u64, Size>) -> Bool {
-  has_keys_in_range(words) and every _, index in word_indexes { index < words.size }
-}
-
 spec fn has_keys_in_range(words: [Word]) -> Bool {
   every word in words { word.locks.has_keys_below(words.size) }
 }
 
 fn Tables.add_register(edit self, register: Register, edit word_indexes: Map<u64, Size>) {
-  claim if are_in_range(old @words, old word_indexes) { are_in_range(@words, word_indexes) }
+  spec was_filed = (old self).is_filed(old word_indexes)
+
+  claim if was_filed and succeeds { @is_filed(word_indexes) }
+  claim if has_keys_in_range(old @words) { has_keys_in_range(@words) }
+  claim if was_filed and succeeds {
+    @registers.size == old @registers.size + 1
+      and @registers[..old @registers.size] == old @registers
+      and @registers.last() is some(added)
+      and added.word < @words.size
+      and added.is_compiled_from(register, @words[added.word].slots)
+  }
+
+  claim @words.size >= old @words.size
+    and every index, word in old @words { word.slots.is_prefix_of(@words[index].slots) }
 
   Register { name, address, size, fields } = register
   if not is_name(name) { fail InvalidLayout { name, flaw: :bad_name } }
@@ -170,24 +193,41 @@ fn Tables.add_register(edit self, register: Register, edit word_indexes: Map<u64
   edit word = @words[index]
   if not word.add_register(bytes, fields.size) { fail InvalidLayout { name, flaw: :overlap } }
   first_slot = word.slots.size
-  for field in fields { add_field(edit word, first_slot, register, bytes, field) }
+  add_fields(edit word, register)
   end_slot = word.slots.size
   @register_indexes[name] = @registers.size
   @registers.push(Placed { name, address, size, word: index, first_slot, end_slot })
 }
 
-fn add_field(edit word: Word, first_slot: Size, register: Register, bytes: Span, field: Field) {
-  claim identical(word.locks, old word.locks)
-
-  slot = slot_for(register, bytes, field)
-  span = slot.span
-  if word.slots[first_slot..].any(other => other.name == field.name) {
-    fail flawed(register, field, :duplicate_name)
+fn add_fields(edit word: Word, register: Register) {
+  claim identical(word.locks, old word.locks) and word.mapped == old word.mapped
+  claim (old word.slots).is_prefix_of(word.slots)
+  claim if succeeds {
+    word.slots.size == old word.slots.size + register.fields.size
+      and have_distinct_names(word.slots, old word.slots.size, word.slots.size)
+      and every at in old word.slots.size..word.slots.size {
+        is_slot_for(word.slots[at], register, register.fields[at - old word.slots.size])
+      }
   }
 
-  if not word.add_field(slot) { fail flawed(register, field, :overlap) }
-  if field.trigger is some(trigger) {
-    word.add_trigger(trigger, path_of(register.name, field.name), span)
+  first = word.slots.size
+  for done, field in register.fields {
+    invariant word.slots.size == first + done and (old word.slots).is_prefix_of(word.slots)
+    invariant have_distinct_names(word.slots, first, word.slots.size)
+    invariant every at in first..word.slots.size {
+      is_slot_for(word.slots[at], register, register.fields[at - first])
+    }
+
+    slot = slot_for(register, field)
+    span = slot.span
+    if word.slots[first..].any(other => other.name == slot.name) {
+      fail flawed(register, field, :duplicate_name)
+    }
+
+    if not word.add_field(slot) { fail flawed(register, field, :overlap) }
+    if field.trigger is some(trigger) {
+      word.add_trigger(trigger, path_of(register.name, field.name), span)
+    }
   }
 }
 
@@ -196,7 +236,7 @@ fn flawed(register: Register, field: Field, flaw: Flaw) -> InvalidLayout {
 }
 
 fn Tables.add_lock(edit self, name: Str, key_path: Str) {
-  claim @words.size == old @words.size
+  claim @has_fields_of(old self)
   claim if has_keys_in_range(old @words) { has_keys_in_range(@words) }
 
   field = @field(name) else panic("every field is added before any lock")
@@ -215,22 +255,15 @@ fn Tables.add_lock(edit self, name: Str, key_path: Str) {
 }
 
 // Checks all that a field can get wrong by itself, and positions it in its register's word.
-fn slot_for(register: Register, bytes: Span, field: Field) -> Slot {
-  claim if succeeds {
-    first = bytes.shift + field.bit
-    result.span.shift == first and every bit in 0..64 {
-      has_bit(result.span.mask, bit) == (first <= bit < first + field.width)
-    }
-  }
-
-  claim if succeeds { result.is_compiled_from(field) }
+fn slot_for(register: Register, field: Field) -> Slot {
+  claim if succeeds { is_slot_for(result, register, field) }
 
   if not is_name(field.name) { fail flawed(register, field, :bad_name) }
   if field.bit < 0 or not 1 <= field.width <= 8 * register.size - field.bit {
     fail flawed(register, field, :bad_bits)
   }
 
-  span = Span.of_bits(bytes.shift + field.bit, field.width)
+  span = Span.of_bits(8 * Int(register.address % 8) + field.bit, field.width)
   if limit_flaw(field, span) is some(flaw) { fail flawed(register, field, flaw) }
   Slot.new(field, span) else fail flawed(register, field, :bad_reset)
 }

@@ -60,6 +60,12 @@ spec fn Limit.is_of(self, slot: Slot) -> Bool {
   slot.span == @span and slot.limit is some(values) and values.value == @values
 }
 
+pub spec fn have_same_fields(words: [Word], others: [Word]) -> Bool {
+  words.size == others.size and every index, word in words {
+    word.slots == others[index].slots and word.mapped == others[index].mapped
+  }
+}
+
 pub fn Word.new(index: Size) -> Word { Word { locks: Locks.new(index) } }
 
 pub fn Word.place_spent_bits(edit self, at: Size) { @spent_at = at }
