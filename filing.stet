@@ -106,3 +106,132 @@ internal spec fn Placed.owns(self, word: Int, slot: Int) -> Bool {
 spec fn Tables.has_fields_of(self, other: Tables) -> Bool {
   identical(self, Tables { ..other, words: @words }) and have_same_fields(@words, other.words)
 }
+
+// What `Tables.field` returns, though this has an answer for any tables at all.
+spec fn Tables.find(self, path: Str) -> FieldId? {
+  opaque
+
+  claim if result is some(id) { @has(id) }
+
+  (register_name, rest) = path.cut('.')
+  name = try rest
+  register = try @registers.get(try @register_indexes.get(register_name))
+  slots = (try @words.get(register.word)).slots
+  if not register.first_slot <= register.end_slot <= slots.size { return none }
+  index = try slots[register.first_slot..register.end_slot].find_where(slot => slot.name == name)
+  at = register.first_slot + index
+  Slot { span, access, .. } = slots[at]
+  FieldId { fingerprint: @fingerprint, word: register.word, slot: at, span, access }
+}
+
+// Whether a field has a key, and that isn't zero in this state.
+spec fn Tables.is_locked(self, slot: Slot, state: [u64]) -> Bool {
+  slot.locked_by is some(path)
+    and @find(path) is some(key)
+    and key.word < state.size
+    and state[key.word] & key.span.mask != 0
+}
+
+spec fn Tables.are_locks_of(self, word: Word, locks: Locks) -> Bool {
+  @stay_inside(word, locks) and every slot in word.slots { @locks_as_described(slot, locks) }
+}
+
+// Whether their keys are in the layout's words, and they only guard this word's fields.
+spec fn Tables.stay_inside(self, word: Word, locks: Locks) -> Bool {
+  locks.has_keys_below(@words.size)
+    and every state: List<u64> { locks.locked_in(state) & ~bits_of(word.slots) == 0 }
+}
+
+// Whether they guard all of a field while it's locked, and none of it otherwise. Any key that it
+// names has to exist, and can't be hidden.
+spec fn Tables.locks_as_described(self, slot: Slot, locks: Locks) -> Bool {
+  opaque
+
+  (if slot.locked_by is some(path) { @find(path) is some(key) and key.access is not :hidden })
+    and every state: List<u64> {
+      locks.locked_in(state) & slot.span.mask == all_if(@is_locked(slot, state), slot.span.mask)
+    }
+}
+
+spec fn never_locks(slot: Slot, locks: Locks) -> Bool {
+  opaque
+
+  every state: List<u64> { locks.locked_in(state) & slot.span.mask == 0 }
+}
+
+proof fn adds_one_lock(tables: Tables, word: Word, at: Size, before: Locks, after: Locks) {
+  require at < word.slots.size
+  require every state: List<u64> {
+    after.locked_in(state)
+      == before.locked_in(state)
+        | all_if(tables.is_locked(word.slots[at], state), word.slots[at].span.mask)
+  }
+
+  claim every state: List<u64> {
+    after.locked_in(state) & ~bits_of(word.slots) == before.locked_in(state) & ~bits_of(word.slots)
+  } by {
+    adds_only(
+      before.locked_in(state),
+      tables.is_locked(word.slots[at], state),
+      word.slots[at].span.mask,
+      ~bits_of(word.slots),
+    )
+  }
+
+  claim every state: List<u64> {
+    mask = word.slots[at].span.mask
+    if before.locked_in(state) & mask == 0 {
+      after.locked_in(state) & mask == all_if(tables.is_locked(word.slots[at], state), mask)
+    }
+  } by {
+    adds_only(
+      before.locked_in(state),
+      tables.is_locked(word.slots[at], state),
+      word.slots[at].span.mask,
+      0,
+    )
+  }
+
+  claim every other, slot in word.slots {
+    every state: List<u64> {
+      if other != at {
+        after.locked_in(state) & slot.span.mask == before.locked_in(state) & slot.span.mask
+      }
+    }
+  } by {
+    adds_only(
+      before.locked_in(state),
+      tables.is_locked(word.slots[at], state),
+      word.slots[at].span.mask,
+      slot.span.mask,
+    )
+  }
+}
+
+proof fn adds_only(locked: u64, is_locked: Bool, own: u64, other: u64) {
+  spec added = all_if(is_locked, own)
+
+  claim if locked & own == 0 { (locked | added) & own == added }
+  claim if own & other == 0 { (locked | added) & other == locked & other }
+}
+
+// What locks a field depends only on the names and places of fields.
+proof fn keeps_locks(a: Tables, b: Tables, index: Size, locks: Locks) {
+  require a.fingerprint == b.fingerprint, have_same_fields(b.words, a.words)
+  require a.registers == b.registers, identical(a.register_indexes, b.register_indexes)
+  require index < a.words.size, a.are_locks_of(a.words[index], locks)
+
+  claim b.are_locks_of(b.words[index], locks)
+
+  prove every slot in a.words[index].slots { b.locks_as_described(slot, locks) } by {
+    if slot.locked_by is some(path) {
+      prove a.find(path) == b.find(path) by {
+        unfold a.find(path)
+        unfold b.find(path)
+      }
+    }
+
+    unfold a.locks_as_described(slot, locks)
+    unfold b.locks_as_described(slot, locks)
+  }
+}
