@@ -124,6 +124,10 @@ spec fn Tables.find(self, path: Str) -> FieldId? {
   FieldId { fingerprint: @fingerprint, word: register.word, slot: at, span, access }
 }
 
+internal spec fn Layout.is_locked(self, slot: Slot, state: [u64]) -> Bool {
+  @tables.is_locked(slot, state)
+}
+
 // Whether a field has a key, and that isn't zero in this state.
 spec fn Tables.is_locked(self, slot: Slot, state: [u64]) -> Bool {
   slot.locked_by is some(path)
@@ -157,6 +161,13 @@ spec fn never_locks(slot: Slot, locks: Locks) -> Bool {
   opaque
 
   every state: List<u64> { locks.locked_in(state) & slot.span.mask == 0 }
+}
+
+internal proof fn locks_all_or_none(layout: Layout, index: Size, slot: Slot, state: List<u64>) {
+  require index < layout.words().size, layout.words()[index].slots.has(slot)
+
+  claim layout.words()[index].locks.locked_in(state) & slot.span.mask
+    == all_if(layout.is_locked(slot, state), slot.span.mask)
 }
 
 proof fn adds_one_lock(tables: Tables, word: Word, at: Size, before: Locks, after: Locks) {

@@ -12,8 +12,9 @@ pub data Masks {
 }
 
 pub fn Masks.add(edit self, access: Access, mask: u64) {
+  claim @readable == old @readable | all_if(access is not :hidden, mask)
   claim every occupied: u64 {
-    if (old self).lie_in(occupied) { @lie_in(occupied | mask) }
+    if (old self).lie_in(occupied) and occupied & mask == 0 { @lie_in(occupied | mask) }
   }
 
   claim every occupied: u64 {
@@ -54,6 +55,7 @@ pub spec fn Masks.lie_in(self, occupied: u64) -> Bool {
   @readable & ~occupied == 0
     and (changeable | @reserved) & ~@readable == 0
     and @write_once & ~@stored == 0
+    and @cleared_by_read & @stored == 0
 }
 
 // Whether each mask has all of these bits if this access calls for that, and otherwise none.

@@ -90,6 +90,11 @@ pub spec fn Slot.after_write(self, bits: u64, open: u64, data: u64) -> u64 {
   }
 }
 
+// The field's part of `spent`, after a write to the bits that are `open`.
+pub spec fn Slot.spent_after(self, spent: u64, open: u64) -> u64 {
+  @span.mask & if @access is :write_once { spent | open } else { spent }
+}
+
 // Whether a write offers the field a forbidden value, or would leave one in it.
 pub spec fn Slot.rejects(self, bits: u64, touched: u64, open: u64, data: u64) -> Bool {
   @forbids(bits, touched, data) or not @permits(@after_write(bits, open, data) >> @span.shift)
@@ -99,6 +104,12 @@ pub spec fn Slot.rejects(self, bits: u64, touched: u64, open: u64, data: u64) ->
 pub spec fn bits_of(slots: [Slot]) -> u64 {
   last = slots.last() else return 0
   bits_of(slots[..slots.size - 1]) | last.span.mask
+}
+
+// The same, for those that aren't hidden.
+pub spec fn visible_bits_of(slots: [Slot]) -> u64 {
+  last = slots.last() else return 0
+  visible_bits_of(slots[..slots.size - 1]) | if last.is_hidden() { 0 } else { last.span.mask }
 }
 
 pub proof fn one_has_a_bit(slots: [Slot], bits: u64) {

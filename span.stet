@@ -17,6 +17,7 @@ pub fn Span.of_bits(shift: Shift, width: Int) -> Span {
 // Returns none unless there's at least one byte, and they all lie in one word.
 pub fn Span.of_bytes(address: u64, size: Int) -> Span? {
   claim (result is not none) == (size >= 1 and address % 8 + size <= 8)
+  claim if result is some(bytes) { bytes.shift == 8 * (address % 8) }
   claim if result is some(bytes) {
     every bit in 0..64 {
       has_bit(bytes.mask, bit) == (address % 8 <= bit / 8 < address % 8 + size)

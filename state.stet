@@ -88,3 +88,60 @@ pub inline fn cell_of(state: [u64], words: [Word], index: Size) -> Cell {
   word = words[index]
   Cell { bits: state[index], spent: state[word.spent_at] & word.masks.write_once }
 }
+
+// Gives a word new bits. It can add to those that are spent, but can't take any away.
+pub inline fn store_cell(edit state: [u64], words: [Word], index: Size, cell: Cell) {
+  spec is_valid = has_room(words, old state.size)
+    and shares_no_bits(words)
+    and index < words.size
+    and cell.spent & ~words[index].masks.write_once == 0
+    and cell_in(old state, words, index).spent & ~cell.spent == 0
+
+  claim if is_valid { cell_in(state, words, index) == cell }
+  claim if is_valid {
+    every other in 0..words.size {
+      if other != index {
+        cell_in(state, words, other) == cell_in(old state, words, other)
+      }
+    }
+  }
+
+  word = words[index]
+  has_spent_more = cell.spent != cell_of(state, words, index).spent
+  state[index] = cell.bits
+  if has_spent_more { state[word.spent_at] |= cell.spent }
+  proof adds_own((old state)[word.spent_at], cell.spent, word.masks.write_once)
+
+  // Another word may keep its spent bits in the same number, but never in the same bits.
+  prove every other, neighbor in words {
+    if is_valid and other != index {
+      state[neighbor.spent_at] & neighbor.masks.write_once
+        == (old state)[neighbor.spent_at] & neighbor.masks.write_once
+    }
+  } by {
+    prove are_apart(word, neighbor)
+    leaves_alone(
+      (old state)[neighbor.spent_at],
+      cell.spent,
+      word.masks.write_once,
+      neighbor.masks.write_once,
+    )
+  }
+}
+
+// What `cell_of` returns, though this has an answer for any state at all.
+pub spec fn cell_in(state: [u64], words: [Word], index: Int) -> Cell {
+  if not 0 <= index < min(words.size, state.size) or words[index].spent_at >= state.size {
+    return Cell { bits: 0, spent: 0 }
+  }
+
+  Cell { bits: state[index], spent: state[words[index].spent_at] & words[index].masks.write_once }
+}
+
+proof fn leaves_alone(shared: u64, added: u64, own: u64, others: u64) {
+  claim if added & ~own == 0 and own & others == 0 { (shared | added) & others == shared & others }
+}
+
+proof fn adds_own(shared: u64, spent: u64, own: u64) {
+  claim if spent & ~own == 0 and shared & own & ~spent == 0 { (shared | spent) & own == spent }
+}
