@@ -5,9 +5,9 @@ import ./description { Access, Field, Register, fingerprint_of, path_of }
 import ./directory { Directory }
 import ./locks { Lock, Locks }
 import ./masks { all_if }
-import ./slot { Slot, bits_of }
+import ./slot { Slot, bits_of, one_has_a_bit }
 import ./state
-import ./word { Word, have_same_fields }
+import ./word { Word, have_same_fields, shows_alike }
 import ./span { Span }
 
 pub table Flaw   | explanation: Str {
