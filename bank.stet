@@ -192,5 +192,11 @@ pub fn Bank.save(self) -> Snapshot { snapshot.capture(@layout, @state) }
 
 // Takes on a state that any host saved. If this layout can't take all of it, nothing changes.
 pub fn Bank.restore(edit self, saved: Snapshot) fails Incompatible {
+  claim if succeeds {
+    identical(@layout, old @layout) and saved.is_restored_in(@layout, @state)
+  }
+
+  claim if fails { identical(self, old self) }
+
   @state = saved.state_for(@layout)
 }

@@ -6,6 +6,10 @@ pub spec fn Layout.is_compiled_from(self, registers: [Register]) -> Bool {
   are_compiled_from(@tables.words, @tables.registers, registers)
 }
 
+internal spec fn Layout.slot_at(self, word: Int, at: Int) -> Slot? {
+  try (try @tables.words.get(word)).slots.get(at)
+}
+
 spec fn are_compiled_from(words: [Word], placed: [Placed], registers: [Register]) -> Bool {
   placed.size == registers.size and every index, own in placed {
     own.word < words.size and own.is_compiled_from(registers[index], words[own.word].slots)

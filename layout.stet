@@ -69,6 +69,7 @@ pub type Layout { tables: Frozen<Tables> }
   claim every word in @tables.words { @tables.are_locks_of(word, word.locks) }
   claim state.has_room(@tables.words, @tables.reset_state.size)
   claim state.shares_no_bits(@tables.words)
+  claim state.is_reset(@tables.reset_state, @tables.words)
 
 pub fn Layout.new(registers: [Register]) -> Layout fails InvalidLayout {
   claim if succeeds { result.is_compiled_from(registers) }
@@ -118,6 +119,14 @@ internal fn Layout.registers(self) -> [Placed] { @tables.registers }
 
 // Returns a register's index. It's quickest if that's the one that was guessed.
 internal fn Layout.find_register(self, name: Str, guess: Size) -> Size? {
+  claim if result is some(index) {
+    index < @registers().size and @registers()[index].name == name
+  }
+
+  claim if result is none {
+    every register in @registers() { register.name != name }
+  }
+
   if @tables.registers.get(guess) is some(register) and register.name == name { return guess }
   try @tables.register_indexes.get(name)
 }

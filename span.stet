@@ -51,3 +51,13 @@ pub fn Span.is_run(self) -> Bool {
 }
 
 pub fn Span.fits(self, value: u64) -> Bool { value <= @largest() }
+
+pub proof fn reads_back(span: Span, bits: u64, value: u64) {
+  require span.is_run(), span.fits(value)
+
+  claim span.extract(span.place(value)) == value by bits
+  claim span.replace(bits, value) & span.mask == span.place(value)
+  claim span.place(value) & span.mask == span.place(value)
+  claim (span.extract(bits) == 0) == (bits & span.mask == 0) by bits
+  claim if bits & span.mask == 0 { (bits | span.place(value)) & span.mask == span.place(value) }
+}
