@@ -3,6 +3,19 @@ part of bank
 
 internal spec fn Bank.cell_at(self, index: Int) -> Cell { cell_in(@state, @layout.words(), index) }
 
+internal spec fn Bank.held(self, field: FieldId) -> Held {
+  held(@layout, @state, field.word, field.slot)
+}
+
+// Whether each field has its reset value, and nothing is spent.
+spec fn Bank.is_reset(self) -> Bool {
+  every index, word in @layout.words() {
+    every at, slot in word.slots {
+      held(@layout, @state, index, at) == Held { value: slot.reset, spent: 0 }
+    }
+  }
+}
+
 spec fn Bank.keeps_host_bits(self, before: Bank) -> Bool {
   identical(@layout, before.layout) and every index, word in @layout.words() {
     word.keeps_host_bits(before.cell_at(index), @cell_at(index))
@@ -202,4 +215,62 @@ proof fn opens_all_or_none(touched: u64, spent: u64, locked: u64, mask: u64, is_
   require locked & mask == all_if(is_locked, mask)
 
   claim touched & ~(spent | locked) & mask == all_if(not is_locked, touched & ~spent & mask)
+}
+
+proof fn resets_to_allowed(layout: Layout) {
+  claim every index, word in layout.words() { word.admits(layout.reset_state()[index]) }
+  claim every index, word in layout.words() {
+    every at, slot in word.slots {
+      held(layout, layout.reset_state(), index, at) == Held { value: slot.reset, spent: 0 }
+    }
+  }
+
+  starts_at_reset(layout)
+  holds_allowed(layout, layout.reset_state())
+}
+
+proof fn restores_to_allowed(saved: Snapshot, layout: Layout, state: List<u64>) {
+  require state.size == layout.reset_state().size, saved.is_restored_in(layout, state)
+
+  claim every index, word in layout.words() { word.admits(state[index]) }
+
+  holds_allowed(layout, state)
+}
+
+proof fn holds_allowed(layout: Layout, state: [u64]) {
+  require state.size == layout.reset_state().size
+  require every index, word in layout.words() {
+    every at, slot in word.slots { slot.admits(held(layout, state, index, at).value) }
+  }
+
+  claim every index, word in layout.words() {
+    every at, slot in word.slots { slot.admits(slot.span.extract(state[index])) }
+  } by {
+    unfold held(layout, state, index, at)
+  }
+}
+
+proof fn sets_one(word: Word, at: Size, bits: u64, value: u64) {
+  require at < word.slots.size, word.admits(bits), word.slots[at].admits(value)
+
+  spec span = word.slots[at].span
+  spec after = span.replace(bits, value)
+
+  claim span.extract(after) == value and word.admits(after)
+  claim if word.slots[at].is_hidden() { after & word.masks.readable == bits & word.masks.readable }
+  claim every other, slot in word.slots {
+    if other != at { after & slot.span.mask == bits & slot.span.mask }
+  }
+
+  reads_back(span, bits, value)
+  prove every other, slot in word.slots {
+    if other != at { after & slot.span.mask == bits & slot.span.mask }
+  } by {
+    replaces_only(span, bits, value, slot.span.mask)
+  }
+
+  replaces_only(span, bits, value, word.masks.readable)
+  prove if word.slots[at].is_hidden() { word.masks.readable & span.mask == 0 } by {
+    unfold word.masks.give(word.slots[at].access, span.mask)
+  }
 }

@@ -61,3 +61,9 @@ pub proof fn reads_back(span: Span, bits: u64, value: u64) {
   claim (span.extract(bits) == 0) == (bits & span.mask == 0) by bits
   claim if bits & span.mask == 0 { (bits | span.place(value)) & span.mask == span.place(value) }
 }
+
+pub proof fn fits_in(span: Span, bits: u64) { claim span.fits(span.extract(bits)) by bits }
+
+pub proof fn replaces_only(span: Span, bits: u64, value: u64, other: u64) {
+  claim if span.mask & other == 0 { span.replace(bits, value) & other == bits & other }
+}
