@@ -10,6 +10,15 @@ internal spec fn Layout.slot_at(self, word: Int, at: Int) -> Slot? {
   try (try @tables.words.get(word)).slots.get(at)
 }
 
+// The register that has a slot of the word at this address.
+internal spec fn Layout.owner_of(self, word: Size, at: Size, address: u64) -> Placed {
+  require @find_word(address) == word, @slot_at(word, at) is not none
+
+  claim @registers().has(result) and result.owns(word, at) and result.address >> 3 == address >> 3
+
+  @tables.registers.first_where(register => register.owns(word, at)) else never
+}
+
 spec fn are_compiled_from(words: [Word], placed: [Placed], registers: [Register]) -> Bool {
   placed.size == registers.size and every index, own in placed {
     own.word < words.size and own.is_compiled_from(registers[index], words[own.word].slots)

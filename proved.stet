@@ -1,6 +1,8 @@
 // Laws about several calls, each stated on a function that makes them. The package's users can't
 // import this file.
-import ./bank { Bank, Fault, Outcome, reads_alike, writes_alike }
+import bytes
+import ./bank { Bank, Fault, Outcome, moves_intact, reads_alike, writes_alike }
+import ./snapshot { Incompatible, Snapshot }
 
 pub type GuestAccess = read(u64, Int) | write(u64, Int, u64)
 pub type Answer = accepted(Outcome) | rejected(Fault)
@@ -25,4 +27,23 @@ pub fn answer_alike(edit first: Bank, edit second: Bank, access: GuestAccess) ->
         == answer(() => second.write(address, size, value))
     }
   }
+}
+
+// A guest that moves to another host finds its registers as it left them, or the move is refused.
+pub fn move(source: Bank, edit target: Bank) fails Incompatible {
+  claim if succeeds {
+    target.has_fields_of(source) and target.adds_nothing_to(source)
+  }
+
+  claim if succeeds {
+    every address: u64 { target.visible_at(address) == source.visible_at(address) }
+  }
+
+  claim if fails { identical(target, old target) }
+
+  saved = source.save()
+  received = bytes.try_decode<Snapshot>(bytes.encode(saved))
+  prove received == saved
+  target.restore(received else panic("a snapshot reads back"))
+  proof moves_intact(source, saved, target)
 }

@@ -6,7 +6,7 @@ import ./description { Access, path_of }
 import ./layout { Layout, Placed }
 import ./masks { all_if }
 import ./slot { Slot }
-import ./span { reads_back }
+import ./span { reads_back, same_run }
 import ./state { cell_in, cell_of, store_cell }
 import ./word { Cell, Word }
 
@@ -320,26 +320,44 @@ inline fn store_field(
 }
 
 internal fn capture(layout: Layout, state: [u64]) -> Snapshot {
-  registers = layout.registers().map(register => {
-    slots = layout.slots_of(register)
-    cell = cell_of(state, layout.words(), register.word)
-    var fields = List<SavedField>()
-    fields.reserve_exact(slots.size)
-    for slot in slots {
-      if slot.access is :reserved { continue }
-      fields.push(SavedField {
-        name: slot.name,
-        bit: register.bit_of(slot),
-        width: slot.span.width(),
-        access: slot.access,
-        locked_by: slot.locked_by,
-        value: slot.span.extract(cell.bits),
-        spent: slot.span.extract(cell.spent),
-      })
+  claim if state.size == layout.reset_state().size { result.is_saved_from(layout, state) }
+
+  Snapshot {
+    registers: layout.registers().map(register => capture_register(layout, state, register)),
+  }
+}
+
+inline fn capture_register(layout: Layout, state: [u64], register: Placed) -> SavedRegister {
+  spec is_valid = state.size == layout.reset_state().size and layout.registers().has(register)
+
+  claim if is_valid { result.is_saved_from(layout, state, register) }
+
+  slots = layout.slots_of(register)
+  cell = cell_of(state, layout.words(), register.word)
+  var fields = List<SavedField>()
+  fields.reserve_exact(slots.size)
+  for done, slot in slots {
+    invariant if is_valid {
+      are_saved_from(fields, layout, state, register, register.first_slot + done)
     }
 
-    SavedRegister { name: register.name, address: register.address, size: register.size, fields }
-  })
+    if slot.access is :reserved { continue }
+    field = SavedField {
+      name: slot.name,
+      bit: register.bit_of(slot),
+      width: slot.span.width(),
+      access: slot.access,
+      locked_by: slot.locked_by,
+      value: slot.span.extract(cell.bits),
+      spent: slot.span.extract(cell.spent),
+    }
 
-  Snapshot { registers }
+    prove if is_valid {
+      field.is_saved_from(layout, state, register, register.first_slot + done)
+    }
+
+    fields.push(field)
+  }
+
+  SavedRegister { name: register.name, address: register.address, size: register.size, fields }
 }

@@ -67,3 +67,15 @@ pub proof fn fits_in(span: Span, bits: u64) { claim span.fits(span.extract(bits)
 pub proof fn replaces_only(span: Span, bits: u64, value: u64, other: u64) {
   claim if span.mask & other == 0 { span.replace(bits, value) & other == bits & other }
 }
+
+pub proof fn puts_back(span: Span, bits: u64) {
+  require span.is_run()
+
+  claim span.place(span.extract(bits)) == bits & span.mask by bits
+}
+
+pub proof fn same_run(a: Span, b: Span) {
+  require a.is_run(), b.is_run()
+
+  claim if a.shift == b.shift and a.width() == b.width() { a.mask == b.mask } by bits
+}
