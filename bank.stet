@@ -1,10 +1,13 @@
 // One guest's registers, as the guest and the host each use them.
 part rules, secrecy, moving
 
-import ./layout { FieldId, Layout, Placed }
+import ./layout { FieldId, Layout, Placed, is_slot_for }
+import ./description { Field, Register }
 import ./masks { all_if }
 import ./slot { Slot, one_has_a_bit, visible_bits_of }
-import ./snapshot { Held, Incompatible, Snapshot, held, keeps_other_fields, starts_at_reset }
+import ./snapshot {
+  Held, Incompatible, SavedRegister, Snapshot, all_suit, held, keeps_other_fields, starts_at_reset,
+}
 import ./triggers { Event }
 import ./state { cell_in, cell_of, store_cell }
 import ./word { Cell, Effect, read_ignores_hidden, write_ignores_hidden }
@@ -248,6 +251,7 @@ pub fn Bank.restore(edit self, saved: Snapshot) fails Incompatible {
   claim if succeeds { identical(@layout, old @layout) and @has_restored(saved) }
 
   claim if fails { identical(self, old self) }
+  claim if saved.fits(old @layout) { succeeds }
 
   state = saved.state_for(@layout)
   proof restores_to_allowed(saved, @layout, state)

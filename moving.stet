@@ -194,3 +194,103 @@ proof fn has_no_more(a: u64, b: u64, mask: u64) {
 proof fn are_equal(a: u64, b: u64) {
   claim if a & ~b == 0 and b & ~a == 0 { a == b }
 }
+
+// What a bank saves fits any layout that was compiled from the same descriptions.
+internal proof fn fits_its_like(
+  source: Bank,
+  saved: Snapshot,
+  target: Layout,
+  registers: [Register],
+) {
+  require source.is_saved_as(saved)
+  require source.layout.is_compiled_from(registers), target.is_compiled_from(registers)
+
+  claim saved.fits(target)
+
+  prove every index, register in target.registers() {
+    saved.registers[index].is_at(register)
+      and all_suit(saved.registers[index].fields, register, target)
+  } by {
+    register_fits(
+      source,
+      saved.registers[index],
+      source.layout.registers()[index],
+      target,
+      register,
+      registers[index],
+    )
+  }
+
+  prove every index, register in target.registers() {
+    every at in register.first_slot..register.end_slot {
+      target.slot_at(register.word, at) is some(slot)
+        and (slot.starts_blank() or saved.names(register, slot))
+    }
+  } by {
+    register_fits(
+      source,
+      saved.registers[index],
+      source.layout.registers()[index],
+      target,
+      register,
+      registers[index],
+    )
+  }
+
+  unfold saved.fits(target)
+}
+
+proof fn register_fits(
+  source: Bank,
+  saved: SavedRegister,
+  from: Placed,
+  target: Layout,
+  to: Placed,
+  register: Register,
+) {
+  require from.word < source.layout.words().size, to.word < target.words().size
+  require from.is_compiled_from(register, source.layout.words()[from.word].slots)
+  require to.is_compiled_from(register, target.words()[to.word].slots)
+  require saved.is_saved_from(source.layout, source.state, from)
+
+  spec slots = target.words()[to.word].slots
+  spec offset = to.first_slot - from.first_slot
+
+  claim all_suit(saved.fields, to, target)
+  claim every at in to.first_slot..to.end_slot {
+    slots[at].starts_blank() or any field in saved.fields { field.name == slots[at].name }
+  } by {
+    own = source.layout.words()[from.word].slots[at - offset]
+    compile_alike(own, slots[at], register, register.fields[at - to.first_slot])
+    prove source.layout.slot_at(from.word, at - offset) == own
+  }
+
+  prove every field in saved.fields {
+    every at in from.first_slot..from.end_slot {
+      if field.is_saved_from(source.layout, source.state, from, at) {
+        target.slot_at(to.word, at + offset) is some(slot) and field.suits(to, slot)
+      }
+    }
+  } by {
+    own = source.layout.words()[from.word].slots[at]
+    compile_alike(own, slots[at + offset], register, register.fields[at - from.first_slot])
+    holds_admitted(source, from.word, at)
+    unfold field.describes(from, own)
+    unfold field.suits(to, slots[at + offset])
+  }
+}
+
+proof fn compile_alike(a: Slot, b: Slot, register: Register, field: Field) {
+  require is_slot_for(a, register, field), is_slot_for(b, register, field)
+
+  claim a.is_twin_of(b) and a.span == b.span and a.reset == b.reset
+  claim every value: u64 { a.admits(value) == b.admits(value) }
+
+  unfold is_slot_for(a, register, field)
+  unfold is_slot_for(b, register, field)
+  have_same_bits(a.span.mask, b.span.mask)
+}
+
+proof fn have_same_bits(a: u64, b: u64) {
+  claim if every bit in 0..64 { has_bit(a, bit) == has_bit(b, bit) } { a == b } by bits
+}

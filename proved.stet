@@ -1,7 +1,8 @@
 // Laws about several calls, each stated on a function that makes them. The package's users can't
 // import this file.
 import bytes
-import ./bank { Bank, Fault, Outcome, moves_intact, reads_alike, writes_alike }
+import ./bank { Bank, Fault, Outcome, fits_its_like, moves_intact, reads_alike, writes_alike }
+import ./description { Register }
 import ./snapshot { Incompatible, Snapshot }
 
 pub type GuestAccess = read(u64, Int) | write(u64, Int, u64)
@@ -41,7 +42,23 @@ pub fn move(source: Bank, edit target: Bank) fails Incompatible {
 
   claim if fails { identical(target, old target) }
 
+  // It's never refused if the two hosts have the same descriptions.
+  claim every registers: List<Register> {
+    if source.layout.is_compiled_from(registers)
+        and (old target).layout.is_compiled_from(registers) {
+      succeeds
+    }
+  }
+
   saved = source.save()
+  prove every registers: List<Register> {
+    if source.layout.is_compiled_from(registers) and target.layout.is_compiled_from(registers) {
+      saved.fits(target.layout)
+    }
+  } by {
+    fits_its_like(source, saved, target.layout, registers)
+  }
+
   received = bytes.try_decode<Snapshot>(bytes.encode(saved))
   prove received == saved
   target.restore(received else panic("a snapshot reads back"))

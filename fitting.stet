@@ -1,0 +1,103 @@
+// Why a snapshot that a layout can take isn't refused. None of this is compiled.
+part of snapshot
+
+// Whether it names nothing twice, each of its fields suits one of the layout's, and it has each of
+// those that doesn't start blank.
+internal spec fn Snapshot.fits(self, layout: Layout) -> Bool {
+  opaque
+
+  (every index, saved in @registers {
+    every other in 0..index { @registers[other].name != saved.name }
+  })
+    and (every saved in @registers {
+      any register in layout.registers() {
+        saved.is_at(register) and all_suit(saved.fields, register, layout)
+      }
+    })
+    and every register in layout.registers() {
+      every at in register.first_slot..register.end_slot {
+        layout.slot_at(register.word, at) is some(slot)
+          and (slot.starts_blank() or @names(register, slot))
+      }
+    }
+}
+
+internal spec fn Snapshot.names(self, register: Placed, slot: Slot) -> Bool {
+  any saved in @registers {
+    saved.name == register.name and any field in saved.fields { field.name == slot.name }
+  }
+}
+
+internal spec fn all_suit(fields: [SavedField], register: Placed, layout: Layout) -> Bool {
+  are_named_once(fields) and every field in fields {
+    any at in register.first_slot..register.end_slot {
+      layout.slot_at(register.word, at) is some(slot) and field.suits(register, slot)
+    }
+  }
+}
+
+spec fn Findings.has_left_all(self, register: Placed, layout: Layout) -> Bool {
+  every at in register.first_slot..register.end_slot { @has_left(layout, register.word, at) }
+}
+
+// The next register of a snapshot that fits is one that hasn't been met.
+proof fn next_register_fits(findings: Findings, snapshot: Snapshot, done: Size, layout: Layout) {
+  require snapshot.fits(layout), done < snapshot.registers.size
+  require findings.has_taken(snapshot.registers[..done], layout)
+
+  spec saved = snapshot.registers[done]
+
+  claim every earlier in snapshot.registers[..done] { earlier.name != saved.name }
+  claim any register in layout.registers() { register.name == saved.name }
+  claim every register in layout.registers() {
+    if register.name == saved.name {
+      saved.is_at(register)
+        and all_suit(saved.fields, register, layout)
+        and findings.has_left_all(register, layout)
+    }
+  }
+
+  unfold snapshot.fits(layout)
+}
+
+// The next field of a register that fits is one that hasn't been met.
+proof fn next_field_fits(
+  before: Findings,
+  findings: Findings,
+  fields: [SavedField],
+  done: Size,
+  register: Placed,
+  layout: Layout,
+) {
+  require layout.registers().has(register), all_suit(fields, register, layout), done < fields.size
+  require before.has_left_all(register, layout),
+    findings.has_added(before, fields[..done], register, layout)
+
+  claim any slot in layout.slots_of(register) { slot.name == fields[done].name }
+  claim every at in register.first_slot..register.end_slot {
+    if layout.slot_at(register.word, at) is some(slot) and slot.name == fields[done].name {
+      fields[done].suits(register, slot) and findings.has_left(layout, register.word, at)
+    }
+  }
+}
+
+proof fn lacks_nothing(findings: Findings, snapshot: Snapshot, layout: Layout) {
+  require snapshot.fits(layout), findings.has_size_for(layout)
+  require findings.has_taken(snapshot.registers, layout)
+
+  claim every register in layout.registers() { not findings.lacks_bits_of(register, layout) }
+
+  unfold snapshot.fits(layout)
+  prove every register in layout.registers() {
+    every at in register.first_slot..register.end_slot {
+      word = layout.words()[register.word]
+      word.slots[at].span.mask & (word.visible_reset() & ~findings.seen_bits[register.word]) == 0
+    }
+  } by {
+    own = layout.words()[register.word]
+    prove own.slots[at].starts_blank() or findings.has_seen(layout, register.word, at)
+    shows_new_bits(own, at, findings.seen_bits[register.word])
+    unfold findings.has_seen(layout, register.word, at)
+    unfold findings.has_left(layout, register.word, at)
+  }
+}
