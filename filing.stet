@@ -120,6 +120,8 @@ spec fn Tables.has_fields_of(self, other: Tables) -> Bool {
   identical(self, Tables { ..other, words: @words }) and have_same_fields(@words, other.words)
 }
 
+internal spec fn Layout.find(self, path: Str) -> FieldId? { @tables.find(path) }
+
 // What `Tables.field` returns, though this has an answer for any tables at all.
 spec fn Tables.find(self, path: Str) -> FieldId? {
   opaque
@@ -285,4 +287,50 @@ internal proof fn locks_alike(layout: Layout, index: Size, a: List<u64>, b: List
   }
 
   one_has_a_bit(word.slots, word.locks.locked_in(a) ^ word.locks.locked_in(b))
+}
+
+// A described field's path leads to its slot, in the word at its register's address.
+internal proof fn finds_described(
+  layout: Layout,
+  registers: [Register],
+  index: Size,
+  at: Size,
+  path: Str,
+) {
+  require layout.is_compiled_from(registers),
+    index < registers.size,
+    at < registers[index].fields.size
+
+  spec register = registers[index]
+  spec field = register.fields[at]
+
+  require path == register.name + "." + field.name
+
+  claim layout.find(path) is some(id)
+    and layout.has(id)
+    and layout.find_word(register.address) == id.word
+    and is_slot_for(layout.words()[id.word].slots[id.slot], register, field)
+
+  claim Span.of_bytes(register.address, register.size) is some(bytes)
+    and layout.find_word(register.address) is some(word)
+    and word < layout.words().size
+    and bytes.mask & ~layout.words()[word].mapped == 0
+
+  placed = layout.registers()[index]
+  slots = layout.words()[placed.word].slots
+  slot = slots[placed.first_slot + at]
+  prove is_slot_for(slot, register, field)
+  unfold is_slot_for(slot, register, field)
+  cuts_at_dot(path, register.name, field.name)
+  prove slots[placed.first_slot..placed.end_slot].find_where(other => other.name == field.name)
+    == at
+  unfold layout.tables.find(path)
+}
+
+proof fn cuts_at_dot(path: Str, register: Str, field: Str) {
+  require is_name(register), path == register + "." + field
+
+  claim path.cut('.').0 == register and path.cut('.').1 == field
+
+  prove path[register.size] == '.'
 }

@@ -106,7 +106,12 @@ pub fn Layout.new(registers: [Register]) -> Layout fails InvalidLayout {
 }
 
 // Finds a field by a path such as "control.enable".
-pub fn Layout.field(self, path: Str) -> FieldId? { @tables.field(path) }
+pub fn Layout.field(self, path: Str) -> FieldId? {
+  claim result == @find(path)
+  claim if result is some(id) { @has(id) }
+
+  @tables.field(path)
+}
 
 internal fn Layout.fingerprint(self) -> u64 { @tables.fingerprint }
 
