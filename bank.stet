@@ -142,6 +142,7 @@ pub inline fn Bank.write(edit self, address: u64, size: Int, value: u64) -> Outc
   prove before == @cell_at(index) and before.spent & ~word.masks.write_once == 0
   prove word.locks.has_keys_below(@layout.words().size)
   locked = word.locks.locked(@state)
+  prove locked == word.locks.locked_in(@state)
   prove every slot in word.slots {
     bytes.mask & ~(before.spent | locked) & slot.span.mask == @open_bits(index, slot, bytes.mask)
   } by {

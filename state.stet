@@ -98,6 +98,8 @@ pub inline fn cell_of(state: [u64], words: [Word], index: Size) -> Cell {
 
 // Gives a word new bits. It can add to those that are spent, but can't take any away.
 pub inline fn store_cell(edit state: [u64], words: [Word], index: Size, cell: Cell) {
+  require index < min(words.size, state.size), words[index].spent_at < state.size
+
   spec is_valid = has_room(words, old state.size)
     and shares_no_bits(words)
     and index < words.size
