@@ -192,7 +192,7 @@ inline fn Bank.outcome(self, word: Size, value: u64, events: u64) -> Outcome {
 // Lists the events of one of this bank's outcomes, in the order that their fields were described.
 // This allocates, and `Outcome.triggered` doesn't.
 pub inline fn Bank.events(self, outcome: Outcome) -> List<Event> {
-  require outcome.fingerprint == @layout.fingerprint()
+  require outcome.fingerprint == @layout.fingerprint(), outcome.word < @layout.words().size
 
   @layout.words()[outcome.word].triggers.events(outcome.events)
 }

@@ -14,25 +14,57 @@ inline fn Watched.event(self, bits: u64) -> Event {
 const usual_count = 4
 
 pub type Triggers { first_masks: [u64; usual_count] = [0; usual_count], fields: List<Watched> = [] }
+  claim @fields.size <= 64
+  claim every i in @fields.size..usual_count { @first_masks[i] == 0 }
 
 pub fn Triggers.new() -> Triggers { Triggers {} }
 
 pub fn Triggers.add(edit self, take path: Text, span: Span) {
+  require @fields.size < 64  // A word has no more fields than bits.
+
   if @fields.size < usual_count { @first_masks[@fields.size] = span.mask }
   @fields.push(Watched { path, span })
 }
 
 // Lists the fields that have any of these bits, in the order that they were added.
 pub inline fn Triggers.events(self, bits: u64) -> List<Event> {
+  claim never panics
+  claim terminates
+
   var fired = u64(0)
-  for i in 0..usual_count { fired |= u64(Int(@first_masks[i] & bits != 0)) << i }
-  for i in usual_count..@fields.size { fired |= u64(Int(@fields[i].span.mask & bits != 0)) << i }
+  for i in 0..usual_count {
+    invariant is_below(fired, @fields.size)
+
+    fired |= u64(Int(@first_masks[i] & bits != 0)) << i
+  }
+
+  for i in usual_count..@fields.size {
+    invariant is_below(fired, @fields.size)
+
+    fired |= u64(Int(@fields[i].span.mask & bits != 0)) << i
+  }
+
+  proof has_lowest_below(fired, @fields.size)
 
   // Usually just one fired, and the list's allocation is quicker if its size is a constant.
   if fired.is_power_of_two() { return [@fields[fired.trailing_zeros()].event(bits)] }
-  List.filled_by(fired.count_ones(), _ => {
-    index = fired.trailing_zeros()
+  var events = List<Event>()
+  events.reserve_exact(fired.count_ones())
+  while fired != 0 {
+    invariant is_below(fired, @fields.size)
+    invariant events.size + fired.count_ones() <= 64
+    decreases fired
+
+    proof has_lowest_below(fired, @fields.size)
+    events.push(@fields[fired.trailing_zeros()].event(bits))
     fired &= fired - 1
-    @fields[index].event(bits)
-  })
+  }
+
+  events
+}
+
+spec fn is_below(fired: u64, count: Int) -> Bool { count >= 64 or fired >> max(count, 0) == 0 }
+
+proof fn has_lowest_below(fired: u64, count: Size) {
+  claim if fired != 0 and is_below(fired, count) { fired.trailing_zeros() < count } by bits
 }
