@@ -163,8 +163,6 @@ pub inline fn Bank.write(edit self, address: u64, size: Int, value: u64) -> Outc
       and cell_in(old @state, @layout.words(), other).bits == (old @state)[other]
   }
 
-  prove @has_replaced(old self, index, effect.cell)
-  prove @is_after_write(old self, address, size, value)
   proof keeps_spent(old self, self, index, effect.cell)
   proof keeps_locked(old self, self, address, size, value, index, effect.cell)
   @outcome(index, word.visible(effect.cell, bytes), effect.events)

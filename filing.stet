@@ -115,11 +115,6 @@ internal spec fn Placed.owns(self, word: Int, slot: Int) -> Bool {
   @word == word and @first_slot <= slot < @end_slot
 }
 
-// Whether only the words and their locks may differ.
-spec fn Tables.has_fields_of(self, other: Tables) -> Bool {
-  identical(self, Tables { ..other, words: @words }) and have_same_fields(@words, other.words)
-}
-
 internal spec fn Layout.find(self, path: Str) -> FieldId? { @tables.find(path) }
 
 // What `Tables.field` returns, though this has an answer for any tables at all.
@@ -210,13 +205,6 @@ proof fn adds_one_lock(tables: Tables, word: Word, at: Size, before: Locks, afte
     if before.locked_in(state) & mask == 0 {
       after.locked_in(state) & mask == all_if(tables.is_locked(word.slots[at], state), mask)
     }
-  } by {
-    adds_only(
-      before.locked_in(state),
-      tables.is_locked(word.slots[at], state),
-      word.slots[at].span.mask,
-      0,
-    )
   }
 
   claim every other, slot in word.slots {
@@ -251,15 +239,9 @@ proof fn keeps_locks(a: Tables, b: Tables, index: Size, locks: Locks) {
   claim b.are_locks_of(b.words[index], locks)
 
   prove every slot in a.words[index].slots { b.locks_as_described(slot, locks) } by {
-    if slot.locked_by is some(path) {
-      prove a.find(path) == b.find(path) by {
-        unfold a.find(path)
-        unfold b.find(path)
-      }
-    }
+    if slot.locked_by is some(path) { prove a.find(path) == b.find(path) }
 
     unfold a.locks_as_described(slot, locks)
-    unfold b.locks_as_described(slot, locks)
   }
 }
 
@@ -278,7 +260,6 @@ internal proof fn locks_alike(layout: Layout, index: Size, a: List<u64>, b: List
     (word.locks.locked_in(a) ^ word.locks.locked_in(b)) & slot.span.mask == 0
   } by {
     prove layout.tables.locks_as_described(slot, word.locks)
-    unfold layout.tables.locks_as_described(slot, word.locks)
     if slot.locked_by is some(path) and layout.tables.find(path) is some(key) {
       key_word = layout.words()[key.word]
       shows_alike(key_word, key_word.slots[key.slot], a[key.word], b[key.word])
@@ -332,6 +313,4 @@ proof fn cuts_at_dot(path: Str, register: Str, field: Str) {
   require is_name(register), path == register + "." + field
 
   claim path.cut('.').0 == register and path.cut('.').1 == field
-
-  prove path[register.size] == '.'
 }

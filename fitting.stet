@@ -56,8 +56,6 @@ proof fn next_register_fits(findings: Findings, snapshot: Snapshot, done: Size, 
         and findings.has_left_all(register, layout)
     }
   }
-
-  unfold snapshot.fits(layout)
 }
 
 // The next field of a register that fits is one that hasn't been met.
@@ -87,7 +85,6 @@ proof fn lacks_nothing(findings: Findings, snapshot: Snapshot, layout: Layout) {
 
   claim every register in layout.registers() { not findings.lacks_bits_of(register, layout) }
 
-  unfold snapshot.fits(layout)
   prove every register in layout.registers() {
     every at in register.first_slot..register.end_slot {
       word = layout.words()[register.word]
@@ -97,7 +94,5 @@ proof fn lacks_nothing(findings: Findings, snapshot: Snapshot, layout: Layout) {
     own = layout.words()[register.word]
     prove own.slots[at].starts_blank() or findings.has_seen(layout, register.word, at)
     shows_new_bits(own, at, findings.seen_bits[register.word])
-    unfold findings.has_seen(layout, register.word, at)
-    unfold findings.has_left(layout, register.word, at)
   }
 }

@@ -98,7 +98,6 @@ proof fn merging_adds(locks: [Lock], index: Size, lock: Lock, state: [u64]) {
     == locked_by_any(locks, state) | lock.locked_in(state)
 
   last = locks.size - 1
-  after = locks.with_item_at(index, merged)
   prove merged.locked_in(state) == locks[index].locked_in(state) | lock.locked_in(state)
   in_any_order(
     locked_by_any(locks[..last], state),
@@ -106,17 +105,7 @@ proof fn merging_adds(locks: [Lock], index: Size, lock: Lock, state: [u64]) {
     0,
     lock.locked_in(state),
   )
-  if index < last {
-    merging_adds(locks[..last], index, lock, state)
-    prove after[..last] == locks[..last].with_item_at(index, merged)
-  } else {
-    prove after[..last] == locks[..last]
-  }
-
-  prove locked_by_any(after, state)
-    == locked_by_any(after[..last], state) | after[last].locked_in(state)
-  prove locked_by_any(locks, state)
-    == locked_by_any(locks[..last], state) | locks[last].locked_in(state)
+  if index < last { merging_adds(locks[..last], index, lock, state) }
 }
 
 proof fn in_any_order(a: u64, b: u64, c: u64, added: u64) {

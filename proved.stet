@@ -63,7 +63,6 @@ pub fn move(source: Bank, edit target: Bank) fails Incompatible {
   }
 
   received = bytes.try_decode<Snapshot>(bytes.encode(saved))
-  prove received == saved
   target.restore(received else panic("a snapshot reads back"))
   proof moves_intact(source, saved, target)
 }

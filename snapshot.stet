@@ -128,7 +128,6 @@ fn Snapshot.compare(self, layout: Layout) -> Findings {
 
   var findings = Findings.new(layout), next: Size = 0
   for done, saved in @registers {
-    invariant findings.has_size_for(layout)
     invariant if findings.mismatches.is_empty() { findings.has_taken(@registers[..done], layout) }
 
     invariant if @fits(layout) {
@@ -143,8 +142,6 @@ fn Snapshot.compare(self, layout: Layout) -> Findings {
     index = layout.find_register(saved.name, next) else {
       findings.add_missing(saved.name, layout)
       for field in saved.fields {
-        invariant findings.has_size_for(layout) and not findings.mismatches.is_empty()
-
         findings.add_missing(path_of(saved.name, field.name), layout)
       }
 
@@ -193,10 +190,7 @@ fn Findings.compare_fields(edit self, fields: [SavedField], register: Placed, la
   slots = layout.slots_of(register)
   var next: Size = 0
   for done, field in fields {
-    invariant next <= slots.size and @seen_registers == old @seen_registers
-    invariant if is_fit { @mismatches.is_empty() }
     invariant if is_valid { @has_size_for(layout) }
-    invariant if @mismatches.is_empty() { (old @mismatches).is_empty() }
     invariant if is_valid and (old self).is_clean(layout) and @mismatches.is_empty() {
       @has_added(old self, fields[..done], register, layout)
     }
@@ -352,7 +346,6 @@ inline fn store_field(
   } by {
     unfold held(layout, state, index, other)
     unfold held(layout, old state, index, other)
-    cases index == word
   }
 }
 

@@ -25,6 +25,7 @@ pub fn lay_out(edit words: [Word]) -> List<u64> {
       }
     }
 
+    // A word only takes bits that no earlier one has.
     invariant every i in 0..index {
       every j in 0..i { are_apart(words[i], words[j]) }
     }

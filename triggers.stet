@@ -44,18 +44,14 @@ pub inline fn Triggers.events(self, bits: u64) -> List<Event> {
     fired |= u64(Int(@fields[i].span.mask & bits != 0)) << i
   }
 
-  proof has_lowest_below(fired, @fields.size)
-
   // Usually just one fired, and the list's allocation is quicker if its size is a constant.
   if fired.is_power_of_two() { return [@fields[fired.trailing_zeros()].event(bits)] }
   var events = List<Event>()
   events.reserve_exact(fired.count_ones())
   while fired != 0 {
     invariant is_below(fired, @fields.size)
-    invariant events.size + fired.count_ones() <= 64
     decreases fired
 
-    proof has_lowest_below(fired, @fields.size)
     events.push(@fields[fired.trailing_zeros()].event(bits))
     fired &= fired - 1
   }
@@ -64,7 +60,3 @@ pub inline fn Triggers.events(self, bits: u64) -> List<Event> {
 }
 
 spec fn is_below(fired: u64, count: Int) -> Bool { count >= 64 or fired >> max(count, 0) == 0 }
-
-proof fn has_lowest_below(fired: u64, count: Size) {
-  claim if fired != 0 and is_below(fired, count) { fired.trailing_zeros() < count } by bits
-}

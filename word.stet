@@ -277,7 +277,6 @@ proof fn reads_as_described(masks: Masks, slot: Slot, bits: u64, touched: u64) {
     == slot.after_read(bits, touched)
 
   unfold masks.give(slot.access, slot.span.mask)
-  cases slot.access
 }
 
 proof fn writes_as_described(masks: Masks, slot: Slot, cell: Cell, open: u64, data: u64) {
@@ -290,7 +289,6 @@ proof fn writes_as_described(masks: Masks, slot: Slot, cell: Cell, open: u64, da
   claim (cell.spent | (open & masks.write_once)) & mask == slot.spent_after(cell.spent, open & mask)
 
   unfold masks.give(slot.access, slot.span.mask)
-  cases slot.access
 }
 
 proof fn reserves_as_described(word: Word, ones: u64) {
@@ -333,6 +331,8 @@ pub proof fn write_ignores_hidden(
     (b.bits & ~touched) | (data & touched),
     touched,
   )
+
+  // The limits are tested again on what would be stored.
   limits_ignore_hidden(
     word,
     masks.written(a.bits, open, data),
@@ -390,7 +390,6 @@ pub proof fn read_keeps_values(word: Word, bits: u64, after: u64, touched: u64) 
 
   prove every slot in word.slots { slot.admits(slot.span.extract(after)) } by {
     fits_in(slot.span, after)
-    if slot.access is not :clear_on_read { prove after & slot.span.mask == bits & slot.span.mask }
   }
 }
 
@@ -409,7 +408,6 @@ pub proof fn write_keeps_values(word: Word, cell: Cell, touched: u64, data: u64,
   offered = (cell.bits & ~touched) | (data & touched)
   prove every slot in word.slots { slot.admits(slot.span.extract(after)) } by {
     mask = slot.span.mask
-    fits_in(slot.span, after)
     takes_all_or_none(word.masks, slot.access, mask, cell, touched, data, locked)
     if after & mask != cell.bits & mask and slot.limit is some(values) {
       prove word.limits.has(Limit { span: slot.span, values: values.value })
@@ -443,5 +441,4 @@ proof fn takes_all_or_none(
   }
 
   unfold masks.give(access, mask)
-  cases access
 }
