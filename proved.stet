@@ -1,15 +1,19 @@
 // Laws about several calls, each stated on a function that makes them. The package's users can't
 // import this file.
 import bytes
-import ./bank { Bank, Fault, Outcome, fits_its_like, moves_intact, reads_alike, writes_alike }
+import ./bank { Bank, Fault, Outcome }
+import ./bank {
+  fits_its_like, moves_intact, reads_alike, reads_in_place, writes_alike, writes_in_place,
+}
 import ./description { Register, path_of }
 import ./layout { finds_described }
-import ./bank { reads_in_place, writes_in_place }
-import ./snapshot { Incompatible, Snapshot }
+import ./snapshot { Snapshot }
 
 pub type GuestAccess = read(u64, Int) | write(u64, Int, u64)
 pub type Answer = accepted(Outcome) | rejected(Fault)
-pub data NoSuchField {}
+
+// These are failures and not panics, so that a law which claims success rules them out.
+pub type Lost = no_such_field | unreadable_snapshot
 
 fn answer(access: fn() -> Outcome fails Fault) -> Answer {
   :accepted(access() catch fault { return :rejected(fault) })
@@ -34,7 +38,7 @@ pub fn answer_alike(edit first: Bank, edit second: Bank, access: GuestAccess) ->
 }
 
 // A guest that moves to another host finds its registers as it left them, or the move is refused.
-pub fn move(source: Bank, edit target: Bank) fails Incompatible {
+pub fn move(source: Bank, edit target: Bank) {
   claim if succeeds {
     target.has_fields_of(source) and target.adds_nothing_to(source)
   }
@@ -62,8 +66,8 @@ pub fn move(source: Bank, edit target: Bank) fails Incompatible {
     fits_its_like(source, saved, target.layout, registers)
   }
 
-  received = bytes.try_decode<Snapshot>(bytes.encode(saved))
-  target.restore(received else panic("a snapshot reads back"))
+  received = bytes.try_decode<Snapshot>(bytes.encode(saved)) else fail Lost.unreadable_snapshot
+  target.restore(received)
   proof moves_intact(source, saved, target)
 }
 
@@ -84,7 +88,7 @@ pub fn read_field(edit bank: Bank, registers: [Register], index: Size, at: Size)
   path = path_of(register.name, register.fields[at].name)
   spec is_described = bank.layout.is_compiled_from(registers)
   proof if is_described { finds_described(bank.layout, registers, index, at, path) }
-  id = bank.layout.field(path) else fail NoSuchField {}
+  id = bank.layout.field(path) else fail Lost.no_such_field
   value = bank.get(id)
   proof if is_described { reads_in_place(bank, id, register, field) }
   (value, bank.read(register.address, register.size).value)
@@ -113,7 +117,7 @@ pub fn write_field(
   path = path_of(register.name, register.fields[at].name)
   spec is_described = bank.layout.is_compiled_from(registers)
   proof if is_described { finds_described(bank.layout, registers, index, at, path) }
-  id = bank.layout.field(path) else fail NoSuchField {}
+  id = bank.layout.field(path) else fail Lost.no_such_field
   _ = bank.write(register.address, register.size, value)
   proof if is_described and is_plain { writes_in_place(old bank, bank, id, register, field, value) }
   bank.get(id)

@@ -64,6 +64,7 @@ internal fn Snapshot.state_for(self, layout: Layout) -> List<u64> fails Incompat
     result.size == layout.reset_state().size and @is_restored_in(layout, result)
   }
 
+  claim succeeds == @mismatches(layout).is_empty()
   claim if @fits(layout) { succeeds }
 
   Findings { mismatches, state, .. } = @compare(layout)
