@@ -97,25 +97,63 @@ lock keys. More lists or keys than that take a slower path, and so does a `:one_
 64 or more apart. `layout.field` takes up to about 80 ns for a register of 8 fields, so keep its ids.
 
 ## What's proved
-For any compiled layout and any guest access:
-- It doesn't change a read-only, constant, hidden or reserved field.
-- The value that it returns has zeros wherever a hidden field lies.
-- A write is rejected if it has a one in a reserved field, or offers a field a value that its
-  `allowed` rules out.
-- A rejected access changes nothing.
-- It changes no bit, uses up no write-once bit and triggers no event outside the bytes it touches.
-- It doesn't panic, allocate or run forever.
+The claims on each call are in bank.stet and layout.stet, and the laws about several calls are in
+proved.stet. The numbers are those of the rules in NOTES.md.
 
-A field's mask is also proved to cover just the bits that were described.
+**For any descriptions that `Layout.new` accepts:**
+- The layout has just those fields, each at its register's address and with the bits, access, reset
+  value, limit and lock that were described.
+- `layout.field` finds each by its path, and a read of its register shows it at its described bit,
+  unless it's hidden.
+- No lock's key is missing or hidden.
+
+**For any guest access:**
+- It doesn't change a read-only, constant, hidden or reserved field (1).
+- Its value, its events and its rejection don't depend on any hidden field. Two banks of one layout
+  that differ only in hidden fields give the same answers, and still differ only there afterward (2).
+- A write is rejected if it has a one in a reserved field, offers a field a value that its `allowed`
+  rules out, or would leave such a value there. A rejected access changes nothing (3).
+- Any other access that has 1 to 8 bytes in one word, and touches a register, is accepted. Each
+  field then holds what the table above says, and the value shows the fields that aren't hidden.
+- It changes no bit, uses up no write-once bit and triggers no event outside the bytes it touches (4).
+- A write doesn't change a field whose key wasn't zero. A write-once bit that takes a write is used
+  up, and then no access changes it or opens it again (5).
+- It doesn't panic, allocate or run forever (7).
+
+**For a move,** which saves, encodes, decodes and restores, between any two layouts (6):
+- Either it's refused and changes nothing, or every address shows what it did before. Each field
+  that isn't reserved then keeps its name, access, key's path, value and used write-once bits, and
+  unless it's hidden, its position. Any other field is hidden or zero.
+- It isn't refused if the two hosts have the same descriptions, in the same order.
+- For any snapshot, even a damaged one, `restore` succeeds exactly when `mismatches` is empty.
+
+**For the host's calls:**
+- No call leaves a field with a value that it doesn't allow, or a constant with another value.
+- `Bank.new` and `reset` give each field its reset value, and open the write-once bits.
+- `get` returns a field's value. `set` changes that value alone, and refuses just those that the
+  field can't take.
+- Setting a hidden field's id changes nothing that the guest can see, whichever layout it came from.
+
+The proofs don't cover how long an access takes, or what the host does with a hidden value.
+
+A host under `must not panic` can prove its calls of `read`, `write`, `triggered` and `events`, and
+of `get` once it has tested `layout.has`, as test/host_must_not_panic.sh does. Its first
+`stet prove` then repeats some of the package's proofs, which takes about 40 s on four cores. Keep
+`Layout.new` and moves out of that code, since they aren't proved not to panic.
+
+## What's checked at run time
+`get` and `set` panic on a `FieldId` from another layout, and `events` on another layout's `Outcome`.
+They compare a 64-bit hash of the fields' order, names, places and access, so two different layouts
+could be taken for each other by chance. The hash itself is only tested.
 
 ## What's only tested
-- That `Layout.new` files each field under its register's address, and refuses bad descriptions.
-- That the other accesses are accepted, and return the right values, changes and events.
-- That locks and write-once fields hold, and that ignoring part of a write never leaves a forbidden
-  value behind.
-- That a hidden field doesn't affect events or rejections.
-- The host's calls, saving, checking and restoring.
+- That `Layout.new` accepts every valid description, and refuses each bad one with the right flaw.
+- That an access which touches no register is rejected.
+- Which events an access triggers, and how `events` and `triggered` report them.
+- That a move isn't refused when the layouts differ only in the ways that NOTES.md allows, and which
+  mismatches are listed when it is.
+- Which reason `set` gives for a refusal, and that the bytes which earlier versions saved are read.
 
 Most of these are compared with a bit-by-bit model, on random layouts and on snapshots that are
-altered at random. The host's `get` and `set` check at run time that a `FieldId` has the fingerprint
-of the bank's layout, and panic if it doesn't.
+altered at random. The layouts have up to 85 words and 40 lock keys, so that words collide in the
+directory and share their records of used write-once bits.
