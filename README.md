@@ -110,12 +110,12 @@ proved.stet. The numbers are those of the rules in NOTES.md.
 **For any guest access:**
 - It doesn't change a read-only, constant, hidden or reserved field (1).
 - Its value, its events and its rejection don't depend on any hidden field. Two banks of one layout
-  that differ only in hidden fields give the same answers, and still differ only there afterward (2).
+  that differ only in hidden fields answer alike, and still differ only there afterward (2).
 - A write is rejected if it has a one in a reserved field, offers a field a value that its `allowed`
   rules out, or would leave such a value there. A rejected access changes nothing (3).
 - Any other access that has 1 to 8 bytes in one word, and touches a register, is accepted. Each
   field then holds what the table above says, and the value shows the fields that aren't hidden.
-- It changes no bit, uses up no write-once bit and triggers no event outside the bytes it touches (4).
+- It changes no bit, uses up no write-once bit and triggers no event outside its own bytes (4).
 - A write doesn't change a field whose key wasn't zero. A write-once bit that takes a write is used
   up, and then no access changes it or opens it again (5).
 - It doesn't panic, allocate or run forever (7).
@@ -142,7 +142,7 @@ of `get` once it has tested `layout.has`, as test/host_must_not_panic.sh does. I
 `Layout.new` and moves out of that code, since they aren't proved not to panic.
 
 ## What's checked at run time
-`get` and `set` panic on a `FieldId` from another layout, and `events` on another layout's `Outcome`.
+`get` and `set` panic on a `FieldId` from another layout, and `events` on another's `Outcome`.
 They compare a 64-bit hash of the fields' order, names, places and access, so two different layouts
 could be taken for each other by chance. The hash itself is only tested.
 

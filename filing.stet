@@ -181,6 +181,13 @@ internal proof fn locks_all_or_none(layout: Layout, index: Size, slot: Slot, sta
     == all_if(layout.is_locked(slot, state), slot.span.mask)
 }
 
+proof fn still_lies_in(register: Placed, before: Word, after: Word) {
+  require register.lies_in(before.slots, before.mapped)
+  require before.slots.is_prefix_of(after.slots), before.mapped & ~after.mapped == 0
+
+  claim register.lies_in(after.slots, after.mapped)
+}
+
 proof fn adds_one_lock(tables: Tables, word: Word, at: Size, before: Locks, after: Locks) {
   require at < word.slots.size
   require every state: List<u64> {

@@ -214,6 +214,12 @@ fn Tables.add_register(edit self, register: Register, edit word_indexes: Map<u64
   proof if was_filed {
     prove are_distinct_below(word_indexes, @words.size)
     prove are_named_by(@registers, @register_indexes)
+    prove every earlier in old @registers {
+      earlier.lies_in(@words[earlier.word].slots, @words[earlier.word].mapped)
+    } by {
+      still_lies_in(earlier, (old @words)[earlier.word], @words[earlier.word])
+    }
+
     prove lie_in(@registers, @words, word_indexes)
     prove share_no_slots(@registers)
     prove own_all_slots(@registers, @words)
