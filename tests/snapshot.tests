@@ -82,6 +82,15 @@ test "a refused restore lists every mismatch, and changes nothing" {
     == "r.version is another constant in this layout; r.secret isn't in this layout"
 }
 
+test "a missing register's long name isn't repeated for each of its fields" {
+  bank = bank_of([base])
+  var saved = bank.save()
+  edit register = saved.registers[0]
+  register.name = "x".repeat(1000)
+  register.fields = List.filled(100, register.fields[0])
+  expect saved.mismatches(bank.layout).sum(mismatch => mismatch.name.size) == 1000
+}
+
 test "a state that no guest could have been in is refused" {
   bank = bank_of([mode, base])
   var saved = bank.save()
