@@ -154,6 +154,21 @@ fn alter_fields(edit rng: Rng, edit fields: List<SavedField>) {
   }
 }
 
+// Makes some names long and repeats some fields and registers, as a hostile host might.
+pub fn inflate_snapshot(edit rng: Rng, edit saved: Snapshot) {
+  padding = "x".repeat(1000)
+  for edit register in saved.registers {
+    if rng.chance(0.5) { register.name.add(padding) }
+    for _ in 0..rng.below(6) { register.fields.append(copy register.fields) }
+    for edit field in register.fields {
+      if rng.chance(0.02) { field.name.add(padding) }
+      if rng.chance(0.02) { field.locked_by = padding }
+    }
+  }
+
+  if rng.chance(0.5) { saved.registers.append(copy saved.registers) }
+}
+
 pub fn pick<T: Copy>(edit rng: Rng, choices: [T]) -> T {
   rng.choice(choices) else panic("there's nothing to pick")
 }

@@ -1,7 +1,9 @@
 import bytes
 import codec
 import guestregs { Bank, Difference, Field, Incompatible, Layout, Mismatch, Register, Snapshot }
+import random
 import ./helpers { bank_of, id }
+import ./samples { inflate_snapshot, sample_registers }
 
 const mode = Field { name: "mode", bit: 0, width: 4, access: :read_write, reset: 9 }
 const version = Field { name: "version", bit: 8, width: 8, access: :constant, reset: 1 }
@@ -89,6 +91,16 @@ test "a missing register's long name isn't repeated for each of its fields" {
   register.name = "x".repeat(1000)
   register.fields = List.filled(100, register.fields[0])
   expect saved.mismatches(bank.layout).sum(mismatch => mismatch.name.size) == 1000
+}
+
+// The layout's own names are short, so only the snapshot's could make the mismatches large.
+test "mismatches take no more room than the snapshot and the layout that they compare" (seed: u64) {
+  var rng = random.new(seed)
+  bank = Bank.new(Layout.new(sample_registers(edit rng)))
+  var saved = bank.save()
+  inflate_snapshot(edit rng, edit saved)
+  listed_size = saved.mismatches(bank.layout).sum(mismatch => mismatch.name.size)
+  expect listed_size <= bytes.encode(saved).size + bytes.encode(bank.save()).size
 }
 
 test "a state that no guest could have been in is refused" {
