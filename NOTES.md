@@ -36,6 +36,7 @@
 - To be restored, each saved register has to keep its name, address and size, and each saved field
   its name, bits, access and lock. A constant has to keep its value, and any other value has to be
   allowed. A hidden field may move or change its width.
+- A register that the layout doesn't have is one mismatch, and its fields aren't listed.
 - Reset values, triggers, limits and reserved bits may differ between hosts. So after a move, a
   write may be rejected that wasn't before.
 - A field that wasn't saved starts at its reset value, which has to be zero unless it's hidden.

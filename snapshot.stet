@@ -141,11 +141,8 @@ fn Snapshot.compare(self, layout: Layout) -> Findings {
 
     proof if @fits(layout) { next_register_fits(findings, self, done, layout) }
     index = layout.find_register(saved.name, next) else {
+      // Its fields aren't listed, since each path would repeat a name that can be any length.
       findings.add_missing(saved.name, layout)
-      for field in saved.fields {
-        findings.add_missing(path_of(saved.name, field.name), layout)
-      }
-
       continue
     }
 

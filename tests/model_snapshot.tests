@@ -52,7 +52,9 @@ fn field_difference(saved: SavedField, path: Str, model: Model) -> Difference? {
 pub fn plain_mismatches(saved: Snapshot, model: Model) -> List<Mismatch> {
   var checked = List<(Text, Difference?)>()
   for register in saved.registers {
-    checked.push((register.name, register_difference(register, model)))
+    own = register_difference(register, model)
+    checked.push((register.name, own))
+    if own == :missing { continue }
     for field in register.fields {
       path = "{register.name}.{field.name}"
       checked.push((path, field_difference(field, path, model)))
