@@ -1,6 +1,7 @@
 import bytes
 import codec
-import guestregs { Bank, Difference, Field, Incompatible, Layout, Mismatch, Register, Snapshot }
+import guestregs { Bank, Difference, Field, Incompatible, Layout, Mismatch, Register }
+import guestregs { SavedRegister, Snapshot }
 import random
 import ./helpers { bank_of, id }
 import ./samples { inflate_snapshot, sample_registers }
@@ -101,6 +102,18 @@ test "mismatches take no more room than the snapshot and the layout that they co
   inflate_snapshot(edit rng, edit saved)
   listed_size = saved.mismatches(bank.layout).sum(mismatch => mismatch.name.size)
   expect listed_size <= bytes.encode(saved).size + bytes.encode(bank.save()).size
+}
+
+test "a register that's named like a field isn't taken for that field" {
+  bank = bank_of([mode])
+  stray = SavedRegister { name: "r.mode", address: 8, size: 8, fields: [] }
+  missing = Mismatch { name: "r.mode", difference: :missing }
+  unsaved = Mismatch { name: "r.mode", difference: :new_bits }
+  expect Snapshot { registers: [stray] }.mismatches(bank.layout) == [missing, unsaved]
+
+  var saved = bank.save()
+  saved.registers.insert(0, stray)
+  expect saved.mismatches(bank.layout) == [missing]
 }
 
 test "a state that no guest could have been in is refused" {
