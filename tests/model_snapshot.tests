@@ -49,28 +49,28 @@ fn field_difference(saved: SavedField, path: Str, model: Model) -> Difference? {
   if saved.spent != 0 and not may_be_spent { :damaged } else { none }
 }
 
+// Whatever is saved twice is damaged, and that's all that's said of it the second time.
+fn check(name: Str, own: Difference?, edit seen: Set<Text>, edit found: List<Mismatch>) {
+  reason = if seen.add(name) { own } else { some(Difference.damaged) }
+  if reason is some(difference) { found.push(Mismatch { name, difference }) }
+}
+
 pub fn plain_mismatches(saved: Snapshot, model: Model) -> List<Mismatch> {
-  var checked = List<(Text, Difference?)>()
+  var found = List<Mismatch>(), names = Set<Text>(), paths = Set<Text>()
   for register in saved.registers {
     own = register_difference(register, model)
-    checked.push((register.name, own))
+    check(register.name, own, edit names, edit found)
     if own == :missing { continue }
     for field in register.fields {
       path = "{register.name}.{field.name}"
-      checked.push((path, field_difference(field, path, model)))
+      check(path, field_difference(field, path, model), edit paths, edit found)
     }
-  }
-
-  var found = List<Mismatch>(), seen = Set<Text>()
-  for (name, own) in checked {
-    reason = if seen.add(name) { own } else { some(Difference.damaged) }
-    if reason is some(difference) { found.push(Mismatch { name, difference }) }
   }
 
   // The fields that weren't saved are listed a word at a time.
   for word in Set.of(model.registers.map(register => register.address / 8)) {
     for item in model.fields.filter(other => other.register.address / 8 == word) {
-      if not seen.has(item.path) and item.field.access is not :hidden and item.field.reset != 0 {
+      if not paths.has(item.path) and item.field.access is not :hidden and item.field.reset != 0 {
         found.push(Mismatch { name: item.path, difference: :new_bits })
       }
     }
