@@ -79,7 +79,8 @@ type Findings {
   state: List<u64>,  // The layout's reset state, with each field that has matched.
   seen_registers: List<Bool>,
   seen_bits: List<u64>,  // The fields that were seen in each word.
-  unknown_names: Set<Text> = Set(),
+  unknown_registers: Set<Text> = Set(),
+  unknown_paths: Set<Text> = Set(),
 }
 
 fn Findings.new(layout: Layout) -> Findings {
@@ -107,17 +108,9 @@ fn Findings.add(edit self, take name: Text, difference: Difference) {
   @mismatches.push(Mismatch { name, difference })
 }
 
-// A damaged register's name may even be a field's path, and then it counts as that field too.
-fn Findings.add_missing(edit self, name: Str, layout: Layout) {
-  claim not @mismatches.is_empty() and @seen_registers == old @seen_registers
-  claim if (old self).has_size_for(layout) { @has_size_for(layout) }
-
-  is_new = match layout.field(name) {
-    some(field) => @tick_off(field.word, field.span.mask)
-    none => @unknown_names.add(name)
-  }
-
-  @add(name, if is_new { :missing } else { :damaged })
+// The difference for a name that the layout doesn't have.
+fn missing_unless_repeated(name: Str, edit seen: Set<Text>) -> Difference {
+  if seen.add(name) { :missing } else { :damaged }
 }
 
 // Hosts mostly describe things in the same order, so each search starts after the last one's
@@ -142,7 +135,8 @@ fn Snapshot.compare(self, layout: Layout) -> Findings {
     proof if @fits(layout) { next_register_fits(findings, self, done, layout) }
     index = layout.find_register(saved.name, next) else {
       // Its fields aren't listed, since each path would repeat a name that can be any length.
-      findings.add_missing(saved.name, layout)
+      difference = missing_unless_repeated(saved.name, edit findings.unknown_registers)
+      findings.add(saved.name, difference)
       continue
     }
 
@@ -198,7 +192,9 @@ fn Findings.compare_fields(edit self, fields: [SavedField], register: Placed, la
     }
 
     index = find_slot(slots, field.name, next) else {
-      @add_missing(path_of(register.name, field.name), layout)
+      path = path_of(register.name, field.name)
+      difference = missing_unless_repeated(path, edit @unknown_paths)
+      @add(path, difference)
       continue
     }
 
