@@ -130,6 +130,19 @@ test "a state that no guest could have been in is refused" {
   expect saved.mismatches(bank.layout).map(mismatch => mismatch.difference) == [:damaged]
 }
 
+test "a snapshot can't use up just some of a write-once field's bits in a byte" {
+  // The field has 3 bits in one byte, 8 in the next and 2 in the last.
+  fields: List<Field> = [Field { ..base, bit: 5, width: 13 }]
+  bank = Bank.new(Layout.new([Register { name: "r", address: 5, size: 3, fields }]))
+  possible: List<u64> = [0, 0x7, 0x7f8, 0x7ff, 0x1800, 0x1807, 0x1ff8, 0x1fff]
+  var saved = bank.save()
+  for spent in 0..1 << 13 {
+    saved.registers[0].fields[0].spent = u64(spent)
+    expected: List<Difference> = if possible.has(u64(spent)) { [] } else { [:damaged] }
+    expect saved.mismatches(bank.layout).map(mismatch => mismatch.difference) == expected
+  }
+}
+
 test "a corrupt snapshot is refused, or restores just what it says" {
   var bank = bank_of([mode, version, secret, base])
   var encoded = bytes.encode(bank.save())
