@@ -143,6 +143,12 @@ internal spec fn Bank.keeps_spent_bits(self, before: Bank) -> Bool {
   }
 }
 
+spec fn are_spent_by_bytes(layout: Layout, state: [u64]) -> Bool {
+  every index, word in layout.words() {
+    word.admits_spent(cell_in(state, layout.words(), index).spent)
+  }
+}
+
 // Whether one word now has this cell, and nothing else has changed.
 internal spec fn Bank.has_replaced(self, before: Bank, index: Int, cell: Cell) -> Bool {
   identical(@layout, before.layout) and every other in 0..@layout.words().size {
@@ -219,6 +225,7 @@ proof fn opens_all_or_none(touched: u64, spent: u64, locked: u64, mask: u64, is_
 
 proof fn resets_to_allowed(layout: Layout) {
   claim every index, word in layout.words() { word.admits(layout.reset_state()[index]) }
+  claim are_spent_by_bytes(layout, layout.reset_state())
   claim every index, word in layout.words() {
     every at, slot in word.slots {
       held(layout, layout.reset_state(), index, at) == Held { value: slot.reset, spent: 0 }
@@ -227,14 +234,38 @@ proof fn resets_to_allowed(layout: Layout) {
 
   starts_at_reset(layout)
   holds_allowed(layout, layout.reset_state())
+  holds_whole_bytes(layout, layout.reset_state())
 }
 
 proof fn restores_to_allowed(saved: Snapshot, layout: Layout, state: List<u64>) {
   require state.size == layout.reset_state().size, saved.is_restored_in(layout, state)
 
   claim every index, word in layout.words() { word.admits(state[index]) }
+  claim are_spent_by_bytes(layout, state)
 
   holds_allowed(layout, state)
+  holds_whole_bytes(layout, state)
+}
+
+proof fn holds_whole_bytes(layout: Layout, state: [u64]) {
+  require every index, word in layout.words() {
+    every at, slot in word.slots {
+      slot.span.splits_no_byte(slot.span.place(held(layout, state, index, at).spent))
+    }
+  }
+
+  claim every index, word in layout.words() {
+    word.admits_spent(cell_in(state, layout.words(), index).spent)
+  } by {
+    spent = cell_in(state, layout.words(), index).spent
+    prove every at, slot in word.slots { slot.span.splits_no_byte(spent) } by {
+      unfold held(layout, state, index, at)
+      puts_back(slot.span, spent)
+      splits_alike(slot.span, spent, spent & slot.span.mask)
+    }
+
+    unfold word.admits_spent(spent)
+  }
 }
 
 proof fn holds_allowed(layout: Layout, state: [u64]) {

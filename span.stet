@@ -52,6 +52,36 @@ pub fn Span.is_run(self) -> Bool {
 
 pub fn Span.fits(self, value: u64) -> Bool { value <= @largest() }
 
+// Whether each byte of `bits` has all of the span's bits in that byte, or none of them.
+pub fn Span.splits_no_byte(self, bits: u64) -> Bool {
+  // These are the span's bits that have another just above them, in the same byte.
+  inner = @mask & (@mask >> 1) & 0x7f7f_7f7f_7f7f_7f7f
+  (bits ^ (bits >> 1)) & inner == 0
+}
+
+pub proof fn has_all_or_none_of_each_byte(span: Span, bits: u64) {
+  require span.is_run()
+
+  claim span.splits_no_byte(bits) == every byte in 0..8 {
+    own = span.mask & (u64(0xff) <<% (8 * byte))
+    bits & own == 0 or bits & own == own
+  } by bits
+}
+
+pub proof fn splits_alike(span: Span, a: u64, b: u64) {
+  claim if a & span.mask == b & span.mask {
+    span.splits_no_byte(a) == span.splits_no_byte(b)
+  } by bits
+}
+
+pub proof fn adds_whole_bytes(span: Span, bits: u64, address: u64, size: Int) {
+  require span.splits_no_byte(bits)
+
+  claim if Span.of_bytes(address, size) is some(bytes) {
+    span.splits_no_byte(bits | bytes.mask)
+  } by bits
+}
+
 pub proof fn reads_back(span: Span, bits: u64, value: u64) {
   require span.is_run(), span.fits(value)
 

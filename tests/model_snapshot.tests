@@ -27,6 +27,15 @@ pub fn plain_save(model: Model) -> Snapshot {
 
 fn fits(value: u64, field: Field) -> Bool { number_of(bits_of(value, field.width)) == value }
 
+fn is_whole_bytes(spent: u64, field: Field) -> Bool {
+  var is_byte_spent = Map<Int, Bool>()
+  for i, is_spent in bits_of(spent, field.width) {
+    if is_byte_spent.get_or_insert((field.bit + i) / 8, is_spent) != is_spent { return false }
+  }
+
+  true
+}
+
 fn register_difference(saved: SavedRegister, model: Model) -> Difference? {
   register = model.registers.first_where(other => other.name == saved.name) else return :missing
   if register.address != saved.address or register.size != saved.size { :moved } else { none }
@@ -45,7 +54,8 @@ fn field_difference(saved: SavedField, path: Str, model: Model) -> Difference? {
     return :bad_value
   }
 
-  may_be_spent = field.access is :write_once and fits(saved.spent, field)
+  may_be_spent =
+    field.access is :write_once and fits(saved.spent, field) and is_whole_bytes(saved.spent, field)
   if saved.spent != 0 and not may_be_spent { :damaged } else { none }
 }
 
