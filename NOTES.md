@@ -40,4 +40,5 @@
 - Reset values, triggers, limits and reserved bits may differ between hosts. So after a move, a
   write may be rejected that wasn't before.
 - A field that wasn't saved starts at its reset value, which has to be zero unless it's hidden.
+- A snapshot is refused if it has used up only some of a write-once field's bits in one byte.
 - A snapshot has no checksum or signature, so a changed value that's still allowed is restored.

@@ -129,6 +129,7 @@ proved.stet. The numbers are those of the rules in NOTES.md.
 
 **For the host's calls:**
 - No call leaves a field with a value that it doesn't allow, or a constant with another value.
+- No call, and no access, leaves a write-once field used up in only part of a byte.
 - `Bank.new` and `reset` give each field its reset value, and open the write-once bits.
 - `get` returns a field's value. `set` changes that value alone, and refuses just those that the
   field can't take.

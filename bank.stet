@@ -7,8 +7,7 @@ import ./masks { all_if }
 import ./slot { Slot, one_has_a_bit, visible_bits_of }
 import ./snapshot { Incompatible, SavedRegister, Snapshot }
 import ./snapshot { Held, all_suit, held, keeps_other_fields, starts_at_reset }
-import ./span { Shift, Span, fits_in, puts_back, reads_back, replaces_only }
-import ./span { splits_alike }
+import ./span { Shift, Span, fits_in, puts_back, reads_back, replaces_only, splits_alike }
 import ./state { cell_in, cell_of, store_cell }
 import ./triggers { Event }
 import ./word { Cell, Effect, Word, write_spends_whole_bytes }
@@ -158,7 +157,7 @@ pub inline fn Bank.write(edit self, address: u64, size: Int, value: u64) -> Outc
   }
 
   proof write_keeps_values(word, before, bytes.mask, bytes.place(value), locked)
-  proof write_spends_whole_bytes(word, before.spent, address, size, locked)
+  proof write_spends_whole_bytes(word, before.spent, bytes.mask, locked)
   store_cell(edit @state, @layout.words(), index, effect.cell)
   prove every other in 0..@layout.words().size {
     cell_in(@state, @layout.words(), other).bits == @state[other]

@@ -92,9 +92,15 @@ internal proof fn holds_admitted(bank: Bank, index: Size, at: Size) {
 
   claim slot.admits(own.value)
   claim own.spent <= if slot.access is :write_once { slot.span.largest() } else { 0 }
+  claim slot.span.splits_no_byte(slot.span.place(own.spent))
 
-  fits_in(slot.span, bank.cell_at(index).spent)
-  prove if slot.access is not :write_once { bank.cell_at(index).spent & slot.span.mask == 0 } by {
+  spent = bank.cell_at(index).spent
+  unfold word.admits_spent(spent)
+  unfold held(bank.layout, bank.state, index, at)
+  puts_back(slot.span, spent)
+  splits_alike(slot.span, spent, spent & slot.span.mask)
+  fits_in(slot.span, spent)
+  prove if slot.access is not :write_once { spent & slot.span.mask == 0 } by {
     unfold word.masks.give(slot.access, slot.span.mask)
   }
 }

@@ -277,7 +277,8 @@ inline fn SavedField.difference_from(self, register: Placed, slot: Slot) -> Diff
   if (@access is :constant) & (@value != slot.reset) { return :other_constant }
   if not slot.can_hold(@value) { return :bad_value }
   spendable = if @access is :write_once { slot.span.largest() } else { 0 }
-  if @spent > spendable { :damaged } else { none }
+  if @spent > spendable { return :damaged }
+  if slot.span.splits_no_byte(slot.span.place(@spent)) { none } else { :damaged }
 }
 
 // Adds the fields that weren't saved and don't read as zero, a word at a time.

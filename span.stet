@@ -18,6 +18,7 @@ pub fn Span.of_bits(shift: Shift, width: Int) -> Span {
 pub fn Span.of_bytes(address: u64, size: Int) -> Span? {
   claim (result is not none) == (size >= 1 and address % 8 + size <= 8)
   claim if result is some(bytes) { bytes.shift == 8 * (address % 8) }
+  claim if result is some(bytes) { is_whole_bytes(bytes.mask) } by bits
   claim if result is some(bytes) {
     every bit in 0..64 {
       has_bit(bytes.mask, bit) == (address % 8 <= bit / 8 < address % 8 + size)
@@ -59,6 +60,10 @@ pub fn Span.splits_no_byte(self, bits: u64) -> Bool {
   (bits ^ (bits >> 1)) & inner == 0
 }
 
+pub spec fn is_whole_bytes(bits: u64) -> Bool {
+  Span { shift: 0, mask: u64.max_value() }.splits_no_byte(bits)
+}
+
 pub proof fn has_all_or_none_of_each_byte(span: Span, bits: u64) {
   require span.is_run()
 
@@ -74,12 +79,10 @@ pub proof fn splits_alike(span: Span, a: u64, b: u64) {
   } by bits
 }
 
-pub proof fn adds_whole_bytes(span: Span, bits: u64, address: u64, size: Int) {
-  require span.splits_no_byte(bits)
+pub proof fn adds_whole_bytes(span: Span, bits: u64, added: u64) {
+  require span.splits_no_byte(bits), is_whole_bytes(added)
 
-  claim if Span.of_bytes(address, size) is some(bytes) {
-    span.splits_no_byte(bits | bytes.mask)
-  } by bits
+  claim span.splits_no_byte(bits | added) by bits
 }
 
 pub proof fn reads_back(span: Span, bits: u64, value: u64) {

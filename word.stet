@@ -5,7 +5,7 @@ import ./locks { Locks }
 import ./masks { Masks }
 import ./screen { Screen }
 import ./slot { Slot, bits_of, visible_bits_of, one_has_a_bit }
-import ./span { Span, adds_whole_bytes, fits_in, splits_alike }
+import ./span { Span, adds_whole_bytes, fits_in, is_whole_bytes, splits_alike }
 import ./triggers { Triggers }
 import ./value_set { ValueSet }
 
@@ -423,19 +423,12 @@ pub proof fn write_keeps_values(word: Word, cell: Cell, touched: u64, data: u64,
   }
 }
 
-pub proof fn write_spends_whole_bytes(
-  word: Word,
-  spent: u64,
-  address: u64,
-  size: Int,
-  locked: u64,
-) {
-  require word.admits_spent(spent)
+pub proof fn write_spends_whole_bytes(word: Word, spent: u64, touched: u64, locked: u64) {
+  require word.admits_spent(spent), is_whole_bytes(touched)
   require every slot in word.slots {
     locked & slot.span.mask == 0 or locked & slot.span.mask == slot.span.mask
   }
 
-  spec touched = Span.of_bytes(address, size)?.mask else 0
   spec after = spent | (touched & ~(spent | locked) & word.masks.write_once)
 
   claim word.admits_spent(after)
@@ -443,7 +436,7 @@ pub proof fn write_spends_whole_bytes(
   unfold word.admits_spent(spent)
   prove every slot in word.slots { slot.span.splits_no_byte(after) } by {
     spends_all_or_none(word.masks, slot.access, slot.span.mask, spent, touched, locked)
-    adds_whole_bytes(slot.span, spent, address, size)
+    adds_whole_bytes(slot.span, spent, touched)
     splits_alike(slot.span, after, spent)
     splits_alike(slot.span, after, spent | touched)
   }
