@@ -63,3 +63,12 @@ test "an outcome has no events for another layout's fields" {
   expect outcome.triggered(id(bank, "r.ring")) and not outcome.triggered(id(other, "r.reboot"))
   expect panics(() => _ = other.events(outcome))
 }
+
+test "a layout without a field's trigger can't list its event, and doesn't just leave it out" {
+  ring = Field { name: "ring", bit: 0, access: :constant, trigger: :on_one }
+  var bank = bank_of([ring])
+  other = bank_of([Field { ..ring, trigger: none }])
+  outcome = bank.write(0, 1, 1)
+  expect outcome.triggered(id(other, "r.ring"))
+  expect panics(() => _ = other.events(outcome))
+}
