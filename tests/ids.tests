@@ -1,7 +1,9 @@
-import guestregs { Bank, Field, FieldId, Layout, Register }
+import guestregs { Bank, Field, FieldId, Layout, Register, Trigger }
+import random
 import sim
 import tasks
 import ./helpers { bank_of, id }
+import ./samples { few_words, sample_bits, sample_bytes, sample_registers }
 
 const secret = Field { name: "secret", bit: 0, width: 32, access: :hidden }
 const status = Field { name: "status", bit: 0, width: 32, access: :read_only }
@@ -71,4 +73,39 @@ test "a layout without a field's trigger can't list its event, and doesn't just 
   outcome = bank.write(0, 1, 1)
   expect outcome.triggered(id(other, "r.ring"))
   expect panics(() => _ = other.events(outcome))
+}
+
+test "a layout with other triggers lists all of an outcome's events, or panics if it can't" (
+  seed: u64,
+) {
+  var rng = random.new(seed)
+  var registers = sample_registers(edit rng), watched = Set<Text>()
+  var bank = Bank.new(Layout.new(registers))
+  for edit register in registers {
+    for edit field in register.fields {
+      field.trigger = if rng.chance(0.8) { rng.choice(Trigger.all) } else { none }
+      if field.trigger is not none { _ = watched.add("{register.name}.{field.name}") }
+    }
+  }
+
+  other = Bank.new(Layout.new(registers))
+  for _ in 0..20 {
+    (address, size) = sample_bytes(edit rng, few_words)
+    value = sample_bits(edit rng, 64)
+    is_read = rng.chance(0.5)
+    outcome = (if is_read {
+      bank.read(address, size)
+    } else {
+      bank.write(address, size, value)
+    }) catch _ {
+      continue
+    }
+
+    events = bank.events(outcome)
+    if events.all(event => watched.has(event.path)) {
+      expect other.events(outcome) == events
+    } else {
+      expect panics(() => _ = other.events(outcome))
+    }
+  }
 }
