@@ -32,6 +32,7 @@
 - Two layouts share their ids if they describe the same registers and fields in the same order, with
   the same names, places and access. `get` and `set` panic on any other layout's id, and `events` on
   its outcome. An outcome has no events for its fields.
+- `events` also panics on an outcome that has an event for a field with no trigger in this layout.
 - A name can't be empty or have a dot.
 - To be restored, each saved register has to keep its name, address and size, and each saved field
   its name, bits, access and lock. A constant has to keep its value, and any other value has to be

@@ -145,7 +145,8 @@ of `get` once it has tested `layout.has`, as test/host_must_not_panic.sh does. I
 ## What's checked at run time
 `get` and `set` panic on a `FieldId` from another layout, and `events` on another's `Outcome`.
 They compare a 64-bit hash of the fields' order, names, places and access, so two different layouts
-could be taken for each other by chance. The hash itself is only tested.
+could be taken for each other by chance. The hash itself is only tested. Layouts that match may
+still have different triggers, so `events` also panics on an event that it has no trigger for.
 
 ## What's only tested
 - That `Layout.new` accepts every valid description, and refuses each bad one with the right flaw.

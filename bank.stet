@@ -193,6 +193,9 @@ inline fn Bank.outcome(self, word: Size, value: u64, events: u64) -> Outcome {
 pub inline fn Bank.events(self, outcome: Outcome) -> List<Event> {
   require outcome.fingerprint == @layout.fingerprint(), outcome.word < @layout.words().size
 
+  // A layout with the same fingerprint may have a trigger that this one lacks.
+  require outcome.events & ~@layout.words()[outcome.word].watched() == 0
+
   @layout.words()[outcome.word].triggers.events(outcome.events)
 }
 
