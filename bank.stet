@@ -215,7 +215,7 @@ pub fn Bank.set(edit self, field: FieldId, value: u64) fails InvalidValue {
   require @layout.has(field)
 
   spec is_valid =
-    (old @layout).slot(field).access.is_settable_by_host and (old @layout).slot(field).admits(value)
+    field.access is not (:constant | :reserved) and (old @layout).slot(field).admits(value)
 
   claim succeeds == is_valid
   claim if fails { identical(self, old self) }
