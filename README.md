@@ -126,6 +126,7 @@ proved.stet. The numbers are those of the rules in NOTES.md.
   unless it's hidden, its position. Any other field is hidden or zero.
 - It isn't refused if the two hosts have the same descriptions, in the same order.
 - For any snapshot, even a damaged one, `restore` succeeds exactly when `mismatches` is empty.
+  Neither of those panics or runs forever, and nor does `save`.
 
 **For the host's calls:**
 - No call leaves a field with a value that it doesn't allow, or a constant with another value.
@@ -140,7 +141,8 @@ The proofs don't cover how long an access takes, or what the host does with a hi
 A host under `must not panic` can prove its calls of `read`, `write`, `triggered` and `events`, and
 of `get` once it has tested `layout.has`, as test/host_must_not_panic.sh does. Its first
 `stet prove` then repeats some of the package's proofs, which takes about 40 s on four cores. Keep
-`Layout.new` and moves out of that code, since they aren't proved not to panic.
+`Layout.new` and moves out of that code. The first isn't proved not to panic, and a host's own proof
+doesn't pick up the package's proofs that `save` and `restore` don't.
 
 ## What's checked at run time
 `get` and `set` panic on a `FieldId` from another layout, and `events` on another's `Outcome`.

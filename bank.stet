@@ -247,6 +247,8 @@ pub fn Bank.set(edit self, field: FieldId, value: u64) fails InvalidValue {
 
 pub fn Bank.save(self) -> Snapshot {
   claim @is_saved_as(result)
+  claim never panics
+  claim terminates
 
   snapshot.capture(@layout, @state)
 }
@@ -257,6 +259,8 @@ pub fn Bank.restore(edit self, saved: Snapshot) fails Incompatible {
   claim if fails { identical(self, old self) }
   claim succeeds == saved.mismatches(old @layout).is_empty()
   claim if saved.fits(old @layout) { succeeds }
+  claim never panics
+  claim terminates
 
   state = saved.state_for(@layout)
   proof restores_to_allowed(saved, @layout, state)

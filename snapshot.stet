@@ -54,6 +54,8 @@ Incompatible is Shown {
 // Lists every reason why a layout can't take this state. If there's none, it can be restored.
 pub fn Snapshot.mismatches(self, layout: Layout) -> List<Mismatch> {
   claim if @fits(layout) { result.is_empty() }
+  claim never panics
+  claim terminates
 
   @compare(layout).mismatches
 }
