@@ -1,4 +1,7 @@
 import guestregs { Access, Allowed, Field, Flaw, InvalidLayout, Layout, Register }
+import random { Rng }
+import ./model { bits_of, is_forbidden, number_of }
+import ./samples { pick, sample_bits, sample_registers }
 
 fn register(name: Str, address: u64, size: Int) -> Register {
   Register { name, address, size, fields: [] }
@@ -93,4 +96,87 @@ test "a refusal names the field" {
 test "no description makes the compiler panic" (registers: List<Register>, fields: List<Field>) {
   _ = flaw_of(registers)
   _ = flaw_of_fields(fields)
+}
+
+test "descriptions with a few slips are accepted just if they're still valid" (seed: u64) {
+  var rng = random.new(seed)
+  valid = sample_registers(edit rng)
+  for _ in 0..10 {
+    var registers = copy valid
+    for _ in 0..rng.between(1, 2) { alter_registers(edit rng, edit registers) }
+    expect (flaw_of(registers) is none) == are_valid(registers)
+  }
+}
+
+fn alter_registers(edit rng: Rng, edit registers: [Register]) {
+  if registers.is_empty() { return }
+  edit altered = registers[rng.below(registers.size)]
+  match rng.below(12) {
+    0 => altered.name = pick(edit rng, ["r0", "r0.f0", "r", ""])
+    1 => altered.address ^= pick(edit rng, [u64(1), 4, 8])
+    2 => altered.size = slip(edit rng, altered.size)
+    else => alter_fields(edit rng, edit altered.fields)
+  }
+}
+
+fn alter_fields(edit rng: Rng, edit fields: [Field]) {
+  if fields.is_empty() { return }
+  edit altered = fields[rng.below(fields.size)]
+  bits = sample_bits(edit rng, altered.width.clamp(1, 63) + rng.below(2))
+  limits: List<Allowed> = [:between(1, bits), :except([bits]), :one_of([altered.reset, bits])]
+  match rng.below(7) {
+    0 => altered.name = pick(edit rng, ["f0", "f0.f1", "f", ""])
+    1 => altered.bit = slip(edit rng, altered.bit)
+    2 => altered.width = slip(edit rng, altered.width)
+    3 => altered.access = pick(edit rng, Access.all)
+    4 => altered.reset = bits
+    5 => altered.allowed = pick(edit rng, limits)
+    else => altered.locked_by = "r{rng.below(4)}.f{rng.below(4)}"
+  }
+}
+
+fn slip(edit rng: Rng, number: Int) -> Int {
+  pick(edit rng, [number -% 1, number +% 1, 0, Int.min_value(), Int.max_value()])
+}
+
+// The rules for descriptions, a byte and a bit at a time.
+fn are_valid(registers: [Register]) -> Bool {
+  var names = Set<Text>(), addresses = Set<u64>(), keys = Set<Text>()
+  for Register { name, address, size, fields } in registers {
+    if not is_new_name(name, edit names) { return false }
+    if not 1 <= size <= 8 - Int(address % 8) { return false }
+    for byte in 0..size {
+      if not addresses.add(address + u64(byte)) { return false }
+    }
+
+    if not are_valid_fields(fields, 8 * size) { return false }
+    for key in fields {
+      if key.access is not :hidden { _ = keys.add("{name}.{key.name}") }
+    }
+  }
+
+  registers.all(owner => owner.fields.all(own => own.locked_by.map(key => keys.has(key)) else true))
+}
+
+fn are_valid_fields(fields: [Field], bit_count: Int) -> Bool {
+  var names = Set<Text>(), bits = Set<Int>()
+  for own in fields {
+    if not is_new_name(own.name, edit names) { return false }
+    if own.bit < 0 or own.width < 1 or i128(own.bit) + own.width > bit_count { return false }
+    for bit in own.bit..own.bit + own.width {
+      if not bits.add(bit) { return false }
+    }
+
+    if own.allowed is not :any and own.access is not (:read_write | :write_once) { return false }
+    var values: List<u64> = [own.reset]
+    if own.allowed is :one_of(listed) | :except(listed) { values.extend(listed) }
+    if values.any(value => number_of(bits_of(value, own.width)) != value) { return false }
+    if is_forbidden(own, bits_of(own.reset, own.width)) { return false }
+  }
+
+  true
+}
+
+fn is_new_name(name: Str, edit names: Set<Text>) -> Bool {
+  name != "" and not name.has('.') and names.add(name)
 }
