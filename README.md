@@ -156,6 +156,7 @@ still have different triggers, so `events` also panics on an event that it has n
 - Which events an access triggers, and how `events` and `triggered` report them.
 - That a move isn't refused when the layouts differ only in the ways that NOTES.md allows, and which
   mismatches are listed when it is.
+- That no hidden bit decides whether a write takes the slower path.
 - Which reason `set` gives for a refusal, and that the bytes which earlier versions saved are read.
 
 Most of these are compared with a bit-by-bit model, on random layouts and on snapshots that are
