@@ -436,15 +436,14 @@ pub proof fn write_spends_whole_bytes(word: Word, spent: u64, touched: u64, lock
 
   claim word.admits_spent(after)
 
-  unfold word.admits_spent(spent)
   prove every slot in word.slots { slot.span.splits_no_byte(after) } by {
     spends_all_or_none(word.masks, slot.access, slot.span.mask, spent, touched, locked)
-    adds_whole_bytes(slot.span, spent, touched)
     splits_alike(slot.span, after, spent)
+
+    // A field that takes the write gains just the bytes that were touched.
+    adds_whole_bytes(slot.span, spent, touched)
     splits_alike(slot.span, after, spent | touched)
   }
-
-  unfold word.admits_spent(after)
 }
 
 proof fn spends_all_or_none(
@@ -460,8 +459,6 @@ proof fn spends_all_or_none(
   spec after = (spent | (touched & ~(spent | locked) & masks.write_once)) & mask
 
   claim after == spent & mask or after == (spent | touched) & mask
-
-  unfold masks.give(access, mask)
 }
 
 proof fn takes_all_or_none(
