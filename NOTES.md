@@ -7,6 +7,17 @@
   since the spec allows no side effect on the others. So an address can be written in two halves.
 - **How alike must two hosts' layouts be?** The spec doesn't say. Saved state is accepted only if the
   guest would find each of its fields in the same place, with the same access, lock and value.
+  Limits may be narrower, so a write that one host took may be rejected by the next.
+- **Should a snapshot have a checksum?** It has none, and the host's transport has to protect it. So
+  one flipped bit can undo a lock, and a snapshot that has lost a field resets it if that makes it
+  zero. A checksum would catch accidents, but would change the saved format.
+- **Should a description that can't do what it says be refused?** A list with a value that's too
+  wide is. But `:between(0, 0x20)` on two bits is accepted, and stops nothing, and so is a trigger
+  that can't fire, such as `:on_change` on a constant. Refusing the first would also refuse
+  `:between(1, u64.max_value())`, which is a fair way to say "not zero".
+- **Should `triggered` panic on another layout's id, as `get` does?** It returns false, so that a host
+  can test one outcome against several devices' ids. But a host that keeps its old ids after adding
+  a field then misses every event, with no error.
 
 ## Rules that must always hold
 1. No guest write changes a bit that the host owns.
@@ -42,4 +53,3 @@
   write may be rejected that wasn't before.
 - A field that wasn't saved starts at its reset value, which has to be zero unless it's hidden.
 - A snapshot is refused if it has used up only some of a write-once field's bits in one byte.
-- A snapshot has no checksum or signature, so a changed value that's still allowed is restored.

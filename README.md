@@ -69,7 +69,7 @@ The last four are the ones that the host owns. A field can also have:
 | `outcome.value` | What the guest read, or for a write, what it would read there next. |
 | `outcome.has_events()`, `triggered(field)`, `event_bits(field)` | Test for events, without allocating. `bank.events(outcome)` lists them. |
 | `bank.get(field)`, `bank.set(field, value)`, `bank.reset()` | The host's side, which locks don't stop. |
-| `bank.save()` | Returns a `Snapshot`, which `bytes.encode` can write. It includes the hidden fields. |
+| `bank.save()` | Returns a `Snapshot`, which `bytes.encode` can write. It includes the hidden fields, and has no checksum. |
 | `snapshot.mismatches(layout)` | Lists every reason why another host's layout can't take that state. |
 | `bank.restore(snapshot)` | Takes on all of the state, or fails with the mismatches and changes nothing. |
 
@@ -93,8 +93,9 @@ about 5 ns and a write about 17 ns, whether the registers are close or far apart
 100,000 registers compiles in 0.15 s, and is saved and restored in 0.2 s.
 
 Every write makes the same tests, which cover all of the ranges in its 8 bytes, two lists and two
-lock keys. More lists or keys than that take a slower path, and so does a `:one_of` whose values are
-64 or more apart. `layout.field` takes up to about 80 ns for a register of 8 fields, so keep its ids.
+lock keys. More lists or keys than that take a slower path. So do a `:one_of` whose values are 64 or
+more apart, a value whose lowest six bits match one in an `:except`, and a write that uses up a
+write-once byte. `layout.field` takes up to about 80 ns for a register of 8 fields, so keep its ids.
 
 ## What's proved
 The claims on each call are in bank.stet and layout.stet, and the laws about several calls are in
@@ -121,9 +122,9 @@ proved.stet. The numbers are those of the rules in NOTES.md.
 - It doesn't panic, allocate or run forever (7).
 
 **For a move,** which saves, encodes, decodes and restores, between any two layouts (6):
-- Either it's refused and changes nothing, or every address shows what it did before. Each field
-  that isn't reserved then keeps its name, access, key's path, value and used write-once bits, and
-  unless it's hidden, its position. Any other field is hidden or zero.
+- Either it's refused and changes nothing, or every address shows what it did before, counting an
+  unmapped one as zero. Each field that isn't reserved then keeps its name, access, key's path, value
+  and used write-once bits, and unless it's hidden, its position. Any other field is hidden or zero.
 - It isn't refused if the two hosts have the same descriptions, in the same order.
 - For any snapshot, even a damaged one, `restore` succeeds exactly when `mismatches` is empty.
   Neither of those panics or runs forever, and nor does `save`.
@@ -155,7 +156,7 @@ still have different triggers, so `events` also panics on an event that it has n
 - That an access which touches no register is rejected.
 - Which events an access triggers, and how `events` and `triggered` report them.
 - That a move isn't refused when the layouts differ only in the ways that NOTES.md allows, and which
-  mismatches are listed when it is.
+  mismatches are listed when it is. That the list grows no faster than the snapshot and the layout.
 - That no hidden bit decides whether a write takes the slower path.
 - Which reason `set` gives for a refusal, and that the bytes which earlier versions saved are read.
 
