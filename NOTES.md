@@ -1,32 +1,24 @@
 # Notes
 
 ## Open questions about the spec
-- **Is a forbidden value rejected when its field is locked, and would have ignored it?** Yes. The
-  spec says that a write "containing" one is rejected, and makes no exception.
-- **Does a partial write use up all of a write-once field?** No, just the bytes that it touches,
-  since the spec allows no side effect on the others. So an address can be written in two halves.
-- **How alike must two hosts' layouts be?** The spec doesn't say. Saved state is accepted only if the
-  guest would find each of its fields in the same place, with the same access, lock and value.
-  Limits may be narrower, so a write that one host took may be rejected by the next.
-- **Should a snapshot have a checksum?** It has none, and the host's transport has to protect it. So
-  one flipped bit can undo a lock, and a snapshot that has lost a field resets it if that makes it
-  zero. A checksum would catch accidents, but would change the saved format.
-- **Should a description that can't do what it says be refused?** A list with a value that's too
-  wide is. But `:between(0, 0x20)` on two bits is accepted, and stops nothing, and so is a trigger
-  that can't fire, such as `:on_change` on a constant. Refusing the first would also refuse
-  `:between(1, u64.max_value())`, which is a fair way to say "not zero".
-- **Should `triggered` panic on another layout's id, as `get` does?** It returns false, so that a host
-  can test one outcome against several devices' ids. But a host that keeps its old ids after adding
-  a field then misses every event, with no error.
+- **Does the version before aliases have to read what this one saves?** The ticket only asks for the
+  other direction. Each saved field now says whether it's an alias, so that version can't decode a
+  new snapshot, even of a layout without aliases. A guest can't move back to a host that runs it.
 
 ## Rules that must always hold
 1. No guest write changes a bit that the host owns.
 2. A guest can't learn a hidden bit, whether from a value, an event or a rejection.
 3. A write that contains a forbidden value is rejected whole, and changes nothing.
-4. A partial access has side effects only on the bytes that it touches.
+4. A partial access has side effects only on the bits in the bytes that it touches, though an alias
+   may show those bits elsewhere.
 5. A guest write can't change a locked field, or a write-once bit that has been written.
-6. A guest that moves to another host finds its registers as it left them, or the move is refused.
+6. A guest that moves to another host finds its registers as it left them, aliases included, or the
+   move is refused.
 7. No guest access can crash the host.
+8. After any access, host change, reset or move, every alias shows its target's value, less any
+   masked bits.
+9. No alias lets a guest change a host-owned, locked or write-once bit, store a forbidden value,
+   learn a hidden bit or crash the host.
 
 ## Other rules
 - An access needn't be aligned, and may cover several registers and the gaps between them. It's
@@ -34,15 +26,19 @@
 - A write uses the lowest `size` bytes of its value, and ignores the rest.
 - A partial write is checked together with its fields' other bytes, so each step of a value that's
   written in pieces has to be allowed.
+- A forbidden value is rejected even if its field is locked, and would have ignored it.
+- A partial write uses up just the bytes of a write-once field that it touches.
 - A write is also rejected if ignoring its already-written bytes would leave a forbidden value.
 - A lock takes effect after the write that sets it. It doesn't stop a read from clearing a field.
 - A write to locked bits, or to write-once bits that have been written, triggers no event for them.
   Being locked doesn't use up a write-once field.
 - The host's `set` triggers no event, and neither uses up a write-once field nor opens it again.
 - A reset value has to be allowed, and so does a value that the host sets.
+- A list with a value that's too wide is refused. A range that stops nothing, such as
+  `:between(0, 0x20)` on two bits, is accepted, and so is a trigger that can't fire.
 - Two layouts share their ids if they describe the same registers and fields in the same order, with
   the same names, places and access. `get` and `set` panic on any other layout's id, and `events` on
-  its outcome. An outcome has no events for its fields.
+  its outcome. An outcome has no events for its fields, so `triggered` returns false.
 - `events` also panics on an outcome that has an event for a field with no trigger in this layout.
 - A name can't be empty or have a dot.
 - To be restored, each saved register has to keep its name, address and size, and each saved field
@@ -52,4 +48,26 @@
 - Reset values, triggers, limits and reserved bits may differ between hosts. So after a move, a
   write may be rejected that wasn't before.
 - A field that wasn't saved starts at its reset value, which has to be zero unless it's hidden.
+- A snapshot has no checksum, so the host's transport has to protect it.
 - A snapshot is refused if it has used up only some of a write-once field's bits in one byte.
+
+### Aliases
+- A target or a mask has to exist and have the alias's width, and can't be hidden, reserved or an
+  alias. Only a read-only alias can have a mask, or a read-only, constant or write-once target.
+- An alias is read-write, write-one-to-set, write-one-to-clear or read-only. It has no reset value,
+  limit or lock, and can't be a lock's key.
+- A read shows everything as it was before any clearing, and a read of an alias clears nothing.
+- If one write reaches a value through several fields, stores come first, from the lowest position
+  up, then clears, then sets.
+- A write is rejected if it offers a forbidden value to the target or a read-write alias, or if its
+  final result would be one, even while the target is locked. Each offer is checked together with
+  the bits that the value had before the write.
+- Only the fields that an access touches trigger events. An on-change event has the touched bits
+  that read differently after the whole access, even if it was a mask that changed.
+- While a target is locked, a write triggers no other event for its aliases, even read-only ones.
+  But an alias of a write-once field still reports writes after that's used up.
+- The host's `get` of an alias gives what the guest would read, and its `set` is refused. Ids don't
+  depend on which fields are aliases, and each bank goes by its own layout.
+- A saved alias has to keep its target and mask, and a saved field can't become an alias or stop
+  being one. An alias that wasn't saved has to read zero after the move. Reserved fields aren't
+  saved, so one may become an alias on those terms.
