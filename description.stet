@@ -15,6 +15,11 @@ pub table Access     | is_readable: Bool | is_settable_by_host: Bool {
   reserved           | true              | false  // It's always zero, and a write of anything else is forbidden.
 }
 
+// Whether each write can change it again, and so can be combined with writes to its aliases.
+pub fn Access.is_rewritable(self) -> Bool {
+  self is :read_write | :write_one_to_clear | :write_one_to_set
+}
+
 // The values that a field may hold. All others are forbidden. `between` includes both of its ends.
 pub type Allowed = any | between(u64, u64) | one_of(List<u64>) | except(List<u64>)
 
@@ -49,10 +54,20 @@ pub data Field {
   allowed: Allowed = :any,
 
   // The path of a field in any register, such as "control.lock". While that one isn't zero, this
-  // one ignores the guest's writes.
+  // one and its aliases ignore the guest's writes.
   locked_by: Text? = none,
   trigger: Trigger? = none,
+
+  // The path of a field in any register, whose value this one shows and writes. An alias has no
+  // value, reset value, limit or lock of its own.
+  alias_of: Text? = none,
+
+  // For a read_only alias, the path of another field. It then shows only the bits that both have.
+  masked_by: Text? = none,
 }
+
+// The paths of the fields that an alias gets its value from.
+pub data Alias { target: Text, mask: Text? }
 
 // A little-endian register of `size` bytes. Bits that aren't in a field read as zero, and ignore
 // writes.

@@ -1,0 +1,45 @@
+// Checks each alias against the fields that it names.
+part of layout
+
+// Checks all that an alias, or a mask, can get wrong by itself.
+fn alias_flaw(field: Field) -> Flaw? {
+  is_alias = field.alias_of is not none
+  is_read_only = field.access is :read_only
+  if field.masked_by is not none and not (is_alias and is_read_only) { return :needless_mask }
+  if not is_alias { return none }
+  if not is_read_only and not field.access.is_rewritable() { return :alias_access }
+  if field.reset != 0 or field.allowed is not :any or field.locked_by is not none {
+    return :bad_alias
+  }
+
+  none
+}
+
+fn Tables.check_aliases(self) fails InvalidLayout {
+  for register in @registers {
+    for slot in @slots_of(register) {
+      if @source_flaw(slot) is some(flaw) {
+        fail InvalidLayout { name: path_of(register.name, slot.name), flaw }
+      }
+    }
+  }
+}
+
+fn Tables.source_flaw(self, slot: Slot) -> Flaw? {
+  alias = try slot.alias
+  target = @source(alias.target, slot) else return :bad_target
+  if alias.mask is some(path) and @source(path, slot) is none { return :bad_mask }
+
+  // Otherwise the alias would be a way around its target's access.
+  is_fixed = target.access is :read_only | :constant | :write_once
+  if is_fixed and slot.access is not :read_only { :fixed_target } else { none }
+}
+
+// Finds a field, if it can be this alias's target or mask.
+fn Tables.source(self, path: Str, alias: Slot) -> FieldId? {
+  field = try @field(path)
+  is_fit = field.access is not (:hidden | :reserved)
+    and @slot(field).alias is none
+    and field.span.largest() == alias.span.largest()
+  if is_fit { field } else { none }
+}
