@@ -1,5 +1,10 @@
-// Checks each alias against the fields that it names.
+// Checks each alias against the fields that it names, and links it to them.
 part of layout
+
+// What a word's aliases show, each at its own position.
+internal fn Layout.alias_bits(self, index: Size, state: [u64]) -> u64 {
+  links.shown_by(@links[index], state) & @words()[index].aliased
+}
 
 // Checks all that an alias, or a mask, can get wrong by itself.
 fn alias_flaw(field: Field) -> Flaw? {
@@ -42,4 +47,23 @@ fn Tables.source(self, path: Str, alias: Slot) -> FieldId? {
     and @slot(field).alias is none
     and field.span.largest() == alias.span.largest()
   if is_fit { field } else { none }
+}
+
+// A word with no alias has no links.
+fn Tables.compile_links(self, index: Size) -> List<Link> {
+  word = @words[index]
+  var found = List<Link>()
+  if word.aliased == 0 { return found }
+  for at in 0..word.slots.size {
+    if @link_of(index, at) is some(link) { found.push(link) }
+  }
+
+  found
+}
+
+fn Tables.link_of(self, index: Size, at: Size) -> Link? {
+  field = @id_of(index, at)
+  alias = try @slot(field).alias
+  target = try @field(alias.target)
+  Link { field, target, mask: try @field(alias.mask else alias.target) }
 }

@@ -29,6 +29,7 @@ pub table InvalidValue | explanation: Str {
   fixed                | "the field's value is fixed"
   too_wide             | "the value doesn't fit in the field"
   forbidden            | "the value isn't one that the field allows"
+  alias                | "the field is an alias, so its target has to be set instead"
 }
 
 InvalidValue is Shown {
@@ -98,6 +99,23 @@ pub inline fn Bank.read(edit self, address: u64, size: Int) -> Outcome fails Fau
   claim if fails fault { fault == (old self).fault_of(address, size) }
 
   (index, bytes) = @locate(address, size)
+  word = @layout.words()[index]
+  if word.aliased & bytes.mask != 0 { return @read_with_aliases(index, bytes) }
+  @read_own_bits(index, bytes)
+}
+
+fn Bank.read_with_aliases(edit self, index: Size, bytes: Span) -> Outcome {
+  shown = @layout.alias_bits(index, @state)
+  own = @read_own_bits(index, bytes)
+
+  // The same read may have cleared an alias's target or mask.
+  changed = (shown ^ @layout.alias_bits(index, @state)) & bytes.mask
+  events = own.events | @layout.words()[index].change_events(changed)
+  @outcome(index, own.value | bytes.extract(shown), events)
+}
+
+// A read in which any alias shows zero.
+inline fn Bank.read_own_bits(edit self, index: Size, bytes: Span) -> Outcome {
   word = @layout.words()[index]
   before = Cell { bits: @state[index], spent: 0 }  // What's spent doesn't matter to a read.
   effect = word.read(before, bytes.mask)
@@ -199,11 +217,16 @@ pub inline fn Bank.events(self, outcome: Outcome) -> List<Event> {
   @layout.words()[outcome.word].triggers.events(outcome.events)
 }
 
-// The host reads a field, even a hidden one, with no side effects.
+// The host reads a field, even a hidden one, with no side effects. An alias gives what the guest
+// would read there.
 pub fn Bank.get(self, field: FieldId) -> u64 {
   require @layout.has(field)
 
-  claim result == @held(field).value
+  claim if @layout.slot(field).alias is none { result == @held(field).value }
+
+  if @layout.slot(field).alias is not none {
+    return field.span.extract(@layout.alias_bits(field.word, @state))
+  }
 
   // This shortens the search, which a host under `must not panic` has to repeat.
   proof unfold held(@layout, @state, field.word, field.slot)
@@ -214,8 +237,9 @@ pub fn Bank.get(self, field: FieldId) -> u64 {
 pub fn Bank.set(edit self, field: FieldId, value: u64) fails InvalidValue {
   require @layout.has(field)
 
-  spec is_valid =
-    field.access is not (:constant | :reserved) and (old @layout).slot(field).admits(value)
+  spec is_valid = field.access is not (:constant | :reserved)
+    and (old @layout).slot(field).alias is none
+    and (old @layout).slot(field).admits(value)
 
   claim succeeds == is_valid
   claim if fails { identical(self, old self) }
@@ -225,6 +249,7 @@ pub fn Bank.set(edit self, field: FieldId, value: u64) fails InvalidValue {
   claim if field.access is :hidden { @looks_like(old self) }
 
   slot = @layout.slot(field)
+  if slot.alias is not none { fail :alias }
   if not slot.access.is_settable_by_host { fail :fixed }
   if not slot.span.fits(value) { fail :too_wide }
   if not slot.can_hold(value) { fail :forbidden }

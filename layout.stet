@@ -3,6 +3,7 @@ part aliases, filing
 
 import ./description { Access, Field, Register, fingerprint_of, path_of }
 import ./directory { Directory }
+import ./links { Link }
 import ./locks { Lock, Locks }
 import ./masks { all_if }
 import ./slot { Slot, bits_of, one_has_a_bit }
@@ -71,7 +72,7 @@ type Tables {
 }
 
 // A compiled set of registers. It never changes, and its copies share their memory.
-pub type Layout { tables: Frozen<Tables> }
+pub type Layout { tables: Frozen<Tables>, links: Frozen<List<List<Link>>> }
   claim @tables.is_filed(@tables.directory.all)
   claim every word in @tables.words { @tables.are_locks_of(word, word.locks) }
   claim state.has_room(@tables.words, @tables.reset_state.size)
@@ -107,7 +108,8 @@ pub fn Layout.new(registers: [Register]) -> Layout fails InvalidLayout {
   }
 
   tables.check_aliases()
-  Layout { tables: Frozen.of(tables) }
+  all_links = List.filled_by(tables.words.size, index => tables.compile_links(index))
+  Layout { tables: Frozen.of(tables), links: Frozen.of(all_links) }
 }
 
 // Finds a field by a path such as "control.enable".
@@ -179,15 +181,13 @@ fn Tables.field(self, path: Str) -> FieldId? {
   (register_name, rest) = path.cut('.')
   name = try rest
   register = @registers[try @register_indexes.get(register_name)]
-  slots = @slots_of(register)
-  index = try slots.find_where(slot => slot.name == name)
-  FieldId {
-    fingerprint: @fingerprint,
-    word: register.word,
-    slot: register.first_slot + index,
-    span: slots[index].span,
-    access: slots[index].access,
-  }
+  index = try @slots_of(register).find_where(slot => slot.name == name)
+  @id_of(register.word, register.first_slot + index)
+}
+
+inline fn Tables.id_of(self, word: Size, at: Size) -> FieldId {
+  slot = @words[word].slots[at]
+  FieldId { fingerprint: @fingerprint, word, slot: at, span: slot.span, access: slot.access }
 }
 
 fn Tables.add_register(edit self, register: Register, edit word_indexes: Map<u64, Size>) {
