@@ -1,9 +1,28 @@
 // Checks each alias against the fields that it names, and links it to them.
 part of layout
 
+// They're in the order that a write takes them.
+internal fn Layout.links_of(self, index: Size) -> [Link] { @links[index] }
+
 // What a word's aliases show, each at its own position.
 internal fn Layout.alias_bits(self, index: Size, state: [u64]) -> u64 {
   links.shown_by(@links[index], state) & @words()[index].aliased
+}
+
+// Whether a write to a word's links offers a forbidden value, or would leave one if nothing were
+// locked.
+internal fn Layout.links_forbid(self, index: Size, state: [u64], touched: u64, data: u64) -> Bool {
+  for link in @links[index] {
+    if link.field.span.mask & touched == 0 { continue }
+    values = @tables.slot(link.target).limit else continue
+    bits = state[link.target.word]
+    offered = link.target.span.extract(link.written(bits, touched, data))
+    if link.field.access is :read_write and not values.has(offered) { return true }
+    after = links.preview(@links[index], link.target.word, bits, touched, data)
+    if not values.has(link.target.span.extract(after)) { return true }
+  }
+
+  false
 }
 
 // Checks all that an alias, or a mask, can get wrong by itself.
@@ -49,7 +68,14 @@ fn Tables.source(self, path: Str, alias: Slot) -> FieldId? {
   if is_fit { field } else { none }
 }
 
-// A word with no alias has no links.
+// The path of the key that guards a field. An alias has its target's.
+fn Tables.key_path(self, slot: Slot) -> Str? {
+  alias = slot.alias else return try slot.locked_by
+  try @slot(try @field(alias.target)).locked_by
+}
+
+// A word with no alias has no links. In any other, the fields that could share a value with an
+// alias have them too, so that a write can take them all in order.
 fn Tables.compile_links(self, index: Size) -> List<Link> {
   word = @words[index]
   var found = List<Link>()
@@ -58,12 +84,20 @@ fn Tables.compile_links(self, index: Size) -> List<Link> {
     if @link_of(index, at) is some(link) { found.push(link) }
   }
 
+  found.sort_by_int(link => link.rank())
   found
 }
 
 fn Tables.link_of(self, index: Size, at: Size) -> Link? {
   field = @id_of(index, at)
-  alias = try @slot(field).alias
+  alias = @slot(field).alias else {
+    return if field.access.is_rewritable() {
+      Link { field, target: field, mask: field }
+    } else {
+      none
+    }
+  }
+
   target = try @field(alias.target)
   Link { field, target, mask: try @field(alias.mask else alias.target) }
 }

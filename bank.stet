@@ -3,6 +3,7 @@ part rules, placing, secrecy, moving
 
 import ./description { Field, Register }
 import ./layout { FieldId, Layout, Placed, is_slot_for }
+import ./links
 import ./masks { all_if }
 import ./slot { Slot, one_has_a_bit, visible_bits_of }
 import ./snapshot { Incompatible, SavedRegister, Snapshot }
@@ -156,6 +157,7 @@ pub inline fn Bank.write(edit self, address: u64, size: Int, value: u64) -> Outc
 
   (index, bytes) = @locate(address, size)
   word = @layout.words()[index]
+  if word.aliased & bytes.mask != 0 { return @write_with_aliases(index, bytes, bytes.place(value)) }
   before = cell_of(@state, @layout.words(), index)
   prove before == @cell_at(index) and before.spent & ~word.masks.write_once == 0
   prove word.locks.has_keys_below(@layout.words().size)
@@ -185,6 +187,30 @@ pub inline fn Bank.write(edit self, address: u64, size: Int, value: u64) -> Outc
   proof keeps_spent(old self, self, index, effect.cell)
   proof keeps_locked(old self, self, address, size, value, index, effect.cell)
   @outcome(index, word.visible(effect.cell, bytes), effect.events)
+}
+
+fn Bank.write_with_aliases(edit self, index: Size, bytes: Span, data: u64) -> Outcome fails Fault {
+  if @layout.links_forbid(index, @state, bytes.mask, data) { fail :forbidden_value }
+  word = @layout.words()[index]
+  before = cell_of(@state, @layout.words(), index)
+  locked = word.locks.locked(@state)
+  shown = @visible(index)
+
+  // Only the write-once fields take the write directly, and the rest take it through their links.
+  effect =
+    word.write(before, bytes.mask, data, locked | ~word.masks.write_once) else fail :forbidden_value
+  store_cell(edit @state, @layout.words(), index, effect.cell)
+  links.store(@layout.links_of(index), edit @state, bytes.mask & ~locked, data)
+
+  after = @visible(index)
+  events = word.write_events(bytes.mask & ~(before.spent | locked), data)
+    | word.change_events((shown ^ after) & bytes.mask)
+  @outcome(index, bytes.extract(after), events)
+}
+
+// What the guest sees in a word.
+fn Bank.visible(self, index: Size) -> u64 {
+  (@state[index] & @layout.words()[index].masks.readable) | @layout.alias_bits(index, @state)
 }
 
 fn Bank.locate(self, address: u64, size: Int) -> (Size, Span) fails Fault {

@@ -139,6 +139,11 @@ pub fn Word.watched(self) -> u64 { @on_read | @on_write | @on_one | @on_change }
 // Those of these changed bits that trigger an event.
 pub fn Word.change_events(self, changed: u64) -> u64 { changed & @on_change }
 
+// The bits that trigger an event by being written, whether or not they change.
+pub fn Word.write_events(self, open: u64, data: u64) -> u64 {
+  (open & @on_write) | (data & open & @on_one)
+}
+
 pub fn Word.set_locks(edit self, take locks: Locks) { @locks = locks }
 
 // The ones that a guest would see just after a reset.
@@ -229,7 +234,7 @@ pub inline fn Word.write(self, cell: Cell, touched: u64, data: u64, locked: u64)
   if open & @masks.write_once != 0 and not @meets_limits(bits, touched) { return none }
   Effect {
     cell: Cell { bits, spent: cell.spent | (open & @masks.write_once) },
-    events: (open & @on_write) | (data & open & @on_one) | ((bits ^ cell.bits) & @on_change),
+    events: @write_events(open, data) | @change_events(bits ^ cell.bits),
   }
 }
 
