@@ -31,6 +31,7 @@ pub type InvalidValue = bank.InvalidValue
 pub type Snapshot = snapshot.Snapshot
 pub type SavedRegister = snapshot.SavedRegister
 pub type SavedField = snapshot.SavedField
+pub type Alias = description.Alias
 pub type Mismatch = snapshot.Mismatch
 pub type Difference = snapshot.Difference
 pub type Incompatible = snapshot.Incompatible

@@ -1,0 +1,94 @@
+import bytes
+import codec
+import guestregs { Bank, Difference, Field, Incompatible, Layout, Mismatch, Register, Snapshot }
+import ./controller {
+  ack, active, alias, controller, controller_registers, controller_with, enable,
+}
+import ./helpers { bank_of, id }
+
+// The version before aliases saved these, from just the registers enable, ack and control.
+const fresh_hex =
+  "81a3d2a3043905df303c63fcfa0046656e61626c65a1079627df30fa82949161bdcddb98fb0044626974730000"
+    + "4c636f6e74726f6c2e6c6f636bc0b6821004084361636ba1079627df30fa82949161bdcddb98fb004462697473"
+    + "0000e0c087041004181847636f6e74726f6ca3079627df30fa82949161bdcddb98fb00446d6f646500004c636f"
+    + "6e74726f6c2e6c6f636bc021520200446c6f636b0800e0c0b68201004563617573651000e0c0996d0804"
+
+// The host had set ack.bits to 6.
+const pending_hex =
+  "81a3d2a3043905df303c63fcfa0046656e61626c65a1079627df30fa82949161bdcddb98fb0044626974730000"
+    + "4c636f6e74726f6c2e6c6f636bc0b6821004084361636ba1079627df30fa82949161bdcddb98fb004462697473"
+    + "0006e0c087041004181847636f6e74726f6ca3079627df30fa82949161bdcddb98fb00446d6f646500004c636f"
+    + "6e74726f6c2e6c6f636bc021520200446c6f636b0800e0c0b68201004563617573651000e0c0996d0804"
+
+fn decoded(encoded: [u8]) -> Snapshot {
+  bytes.try_decode<Snapshot>(encoded) else panic("it should read back")
+}
+
+fn from_hex(hex: Str) -> Snapshot { decoded(codec.from_hex(hex) else panic("it's hex")) }
+
+fn busy_controller(registers: [Register]) -> Snapshot {
+  var bank = Bank.new(Layout.new(registers))
+  bank.set(id(bank, "ack.bits"), 6)
+  _ = bank.write(enable, 4, 3)
+  decoded(bytes.encode(bank.save()))
+}
+
+fn expect_refusal(saved: Snapshot, registers: [Register], name: Str, difference: Difference) {
+  var bank = Bank.new(Layout.new(registers))
+  _ = bank.write(enable, 4, 8)
+  before = bank.save()
+  expect bank.restore(saved) fails Incompatible(e)
+    and e.mismatches == [Mismatch { name, difference }]
+  expect bank.save() == before
+}
+
+test "an alias shows the same after a move, and still follows its target" {
+  var bank = controller()
+  bank.restore(busy_controller(controller_registers()))
+  expect bank.read(active, 4).value == 2
+  _ = bank.write(ack, 4, 2)
+  expect bank.read(active, 4).value == 0
+}
+
+test "an alias keeps its target and mask, and no field becomes one or stops being one" {
+  (name, changed) = each(
+    ("active.bits", controller_with("active.bits", (edit f) => f.masked_by = none)),
+    ("active.bits", controller_with("active.bits", (edit f) => f.masked_by = "ack.bits")),
+    ("raw.bits", controller_with("raw.bits", (edit f) => f.alias_of = "enable.bits")),
+    ("raw.bits", controller_with("raw.bits", (edit f) => f.alias_of = none)),
+  )
+
+  expect_refusal(busy_controller(controller_registers()), changed, name, :other_alias)
+  expect_refusal(busy_controller(changed), controller_registers(), name, :other_alias)
+}
+
+test "an alias keeps its name, place and access" {
+  (changed, difference) = each(
+    (controller_with("poke.cause", (edit f) => f.name = "why"), Difference.missing),
+    (controller_with("poke.cause", (edit f) => f.bit = 13), Difference.moved),
+    (controller_with("poke.cause", (edit f) => f.access = :read_write), Difference.other_access),
+  )
+
+  expect_refusal(busy_controller(controller_registers()), changed, "poke.cause", difference)
+}
+
+test "a snapshot from before aliases restores, unless a new alias would show a one" {
+  var bank = controller()
+  _ = bank.write(enable, 4, 8)
+  bank.restore(from_hex(fresh_hex))
+  expect bank.save() == controller().save()
+  expect_refusal(from_hex(pending_hex), controller_registers(), "raw.bits", :new_bits)
+}
+
+test "a new alias is judged by its target's saved value, and not by its reset value" {
+  value = Field { name: "value", bit: 0, width: 8, access: :read_write }
+  var bank = bank_of([Field { ..value, reset: 9 }, alias("peek", 8, 8, :read_only, "r.value")])
+  bank.restore(bank_of([value]).save())
+  expect bank.read(0, 8).value == 0
+}
+
+test "a damaged snapshot can't give an alias a value of its own" {
+  var saved = controller().save()
+  saved.registers[3].fields[0].value = 1
+  expect_refusal(saved, controller_registers(), "raw.bits", :bad_value)
+}
