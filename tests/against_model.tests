@@ -5,7 +5,7 @@ import ./helpers { id }
 import ./model { Model, Reply, number_of }
 import ./model_snapshot { plain_mismatches, plain_restore, plain_save }
 import ./samples { alter_snapshot, few_words, sample_bits, sample_bytes, sample_registers }
-import ./samples { sample_large_registers, words_of }
+import ./samples { sample_aliased_registers, sample_large_registers, words_of }
 
 type Answer = accepted(Reply) | rejected(Fault)
 
@@ -63,6 +63,16 @@ fn migrated(bank: Bank, registers: [Register], edit rng: Rng) -> Bank {
 test "a bank agrees with the plain model, on any layout" (seed: u64) {
   var rng = random.new(seed)
   registers = sample_registers(edit rng)
+  compare_steps(edit rng, registers, few_words)
+}
+
+test "a bank agrees with the plain model, on a layout with aliases" (seed: u64) {
+  var rng = random.new(seed)
+  registers = sample_aliased_registers(edit rng)
+  compare_steps(edit rng, registers, words_of(registers))
+}
+
+fn compare_steps(edit rng: Rng, registers: [Register], words: [u64]) {
   var bank = Bank.new(Layout.new(registers)), model = Model.new(registers)
   for _ in 0..100 {
     match rng.below(50) {
@@ -72,10 +82,12 @@ test "a bank agrees with the plain model, on any layout" (seed: u64) {
       }
       1 => bank = migrated(bank, registers, edit rng)
       2..=10 => compare_host_change(edit rng, edit bank, edit model)
-      else => compare_guest_access(edit rng, edit bank, edit model, few_words)
+      else => compare_guest_access(edit rng, edit bank, edit model, words)
     }
 
-    for item in model.fields { expect bank.get(id(bank, item.path)) == number_of(item.bits) }
+    for index, item in model.fields {
+      expect bank.get(id(bank, item.path)) == number_of(model.value_of(index))
+    }
   }
 }
 
@@ -110,6 +122,12 @@ test "saving, checking and restoring agree with the plain model, on a large layo
   compare_snapshots(edit rng, registers, words_of(registers))
 }
 
+test "saving, checking and restoring agree with the plain model, with aliases" (seed: u64) {
+  var rng = random.new(seed)
+  registers = sample_aliased_registers(edit rng)
+  compare_snapshots(edit rng, registers, words_of(registers))
+}
+
 fn compare_snapshots(edit rng: Rng, registers: [Register], words: [u64]) {
   var bank = Bank.new(Layout.new(registers)), model = Model.new(registers)
   for _ in 0..max(20, words.size) { compare_guest_access(edit rng, edit bank, edit model, words) }
@@ -137,6 +155,16 @@ fn compare_snapshots(edit rng: Rng, registers: [Register], words: [u64]) {
 test "a guest can't tell two banks apart by their hidden fields" (seed: u64) {
   var rng = random.new(seed)
   registers = sample_registers(edit rng)
+  compare_secrets(edit rng, registers)
+}
+
+test "nor can it through aliases" (seed: u64) {
+  var rng = random.new(seed)
+  registers = sample_aliased_registers(edit rng)
+  compare_secrets(edit rng, registers)
+}
+
+fn compare_secrets(edit rng: Rng, registers: [Register]) {
   model = Model.new(registers)
   layout = Layout.new(registers)
   var first = Bank.new(layout), second = Bank.new(layout)

@@ -1,7 +1,7 @@
 import guestregs { Access, Allowed, Field, Flaw, InvalidLayout, Layout, Register }
 import random { Rng }
 import ./model { bits_of, is_forbidden, number_of }
-import ./samples { pick, sample_bits, sample_registers }
+import ./samples { pick, sample_aliased_registers, sample_bits, sample_registers }
 
 fn register(name: Str, address: u64, size: Int) -> Register {
   Register { name, address, size, fields: [] }
@@ -100,11 +100,12 @@ test "no description makes the compiler panic" (registers: List<Register>, field
 
 test "descriptions with a few slips are accepted just if they're still valid" (seed: u64) {
   var rng = random.new(seed)
-  valid = sample_registers(edit rng)
-  for _ in 0..10 {
-    var registers = copy valid
-    for _ in 0..rng.between(1, 2) { alter_registers(edit rng, edit registers) }
-    expect (flaw_of(registers) is none) == are_valid(registers)
+  for valid in [sample_registers(edit rng), sample_aliased_registers(edit rng)] {
+    for _ in 0..10 {
+      var registers = copy valid
+      for _ in 0..rng.between(1, 2) { alter_registers(edit rng, edit registers) }
+      expect (flaw_of(registers) is none) == (are_valid(registers) and are_valid_aliases(registers))
+    }
   }
 }
 
@@ -124,14 +125,17 @@ fn alter_fields(edit rng: Rng, edit fields: [Field]) {
   edit altered = fields[rng.below(fields.size)]
   bits = sample_bits(edit rng, altered.width.clamp(1, 63) + rng.below(2))
   limits: List<Allowed> = [:between(1, bits), :except([bits]), :one_of([altered.reset, bits])]
-  match rng.below(7) {
+  path = "r{rng.below(4)}.f{rng.below(4)}"
+  match rng.below(9) {
     0 => altered.name = pick(edit rng, ["f0", "f0.f1", "f", ""])
     1 => altered.bit = slip(edit rng, altered.bit)
     2 => altered.width = slip(edit rng, altered.width)
     3 => altered.access = pick(edit rng, Access.all)
     4 => altered.reset = bits
     5 => altered.allowed = pick(edit rng, limits)
-    else => altered.locked_by = "r{rng.below(4)}.f{rng.below(4)}"
+    6 => altered.alias_of = if rng.chance(0.8) { path } else { none }
+    7 => altered.masked_by = path
+    else => altered.locked_by = path
   }
 }
 
@@ -151,7 +155,7 @@ fn are_valid(registers: [Register]) -> Bool {
 
     if not are_valid_fields(fields, 8 * size) { return false }
     for key in fields {
-      if key.access is not :hidden { _ = keys.add("{name}.{key.name}") }
+      if key.access is not :hidden and key.alias_of is none { _ = keys.add("{name}.{key.name}") }
     }
   }
 
@@ -175,6 +179,32 @@ fn are_valid_fields(fields: [Field], bit_count: Int) -> Bool {
   }
 
   true
+}
+
+fn are_valid_aliases(registers: [Register]) -> Bool {
+  var sources = Map<Text, Field>()
+  for owner in registers {
+    for own in owner.fields {
+      if own.alias_of is none and own.access is not (:hidden | :reserved) {
+        sources["{owner.name}.{own.name}"] = own
+      }
+    }
+  }
+
+  registers.all(owner => owner.fields.all(own => is_valid_alias(own, sources)))
+}
+
+fn is_valid_alias(own: Field, sources: Map<Text, Field>) -> Bool {
+  path = own.alias_of else return own.masked_by is none
+  target = sources.get(path) else return false
+  if target.width != own.width { return false }
+  if own.reset != 0 or own.allowed is not :any or own.locked_by is not none { return false }
+  match own.access {
+    :read_only => own.masked_by.map(mask => sources.get(mask)?.width == own.width) else true
+    :read_write | :write_one_to_set | :write_one_to_clear =>
+      own.masked_by is none and target.access is not (:read_only | :constant | :write_once)
+    else => false
+  }
 }
 
 fn is_new_name(name: Str, edit names: Set<Text>) -> Bool {

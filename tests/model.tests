@@ -1,6 +1,6 @@
 // A slow, plain version of a Bank. It works from the descriptions a bit at a time, and uses no
 // masks and none of the package's code.
-import guestregs { Event, Fault, Field, InvalidValue, Register }
+import guestregs { Access, Event, Fault, Field, InvalidValue, Register }
 
 pub data ModelField {
   path: Text,
@@ -54,11 +54,29 @@ fn Model.check_bytes(self, address: u64, size: Int) fails Fault {
   }
 }
 
+fn Model.index_of(self, path: Str) -> Int {
+  @fields.find_where(item => item.path == path) else panic("there's no field {path}")
+}
+
+// The field that has this one's value, which is itself unless it's an alias.
+fn Model.target_of(self, index: Int) -> Int {
+  if @fields[index].field.alias_of is some(path) { @index_of(path) } else { index }
+}
+
+pub fn Model.value_of(self, index: Int) -> List<Bool> {
+  var bits = copy @fields[@target_of(index)].bits
+  if @fields[index].field.masked_by is some(path) {
+    for i, is_set in @fields[@index_of(path)].bits { bits[i] = bits[i] and is_set }
+  }
+
+  bits
+}
+
 fn Model.visible(self, address: u64, size: Int) -> u64 {
   var seen = List.filled(8 * size, false)
-  for item in @fields {
+  for index, item in @fields {
     if item.field.access is :hidden { continue }
-    for (i, position) in item.touched(address, size) { seen[position] = item.bits[i] }
+    for (i, position) in item.touched(address, size) { seen[position] = @value_of(index)[i] }
   }
 
   number_of(seen)
@@ -71,33 +89,40 @@ fn Model.is_locked(self, field: Field) -> Bool {
 // The events are sorted by path.
 pub data Reply { value: u64, events: List<Event> }
 
-fn ModelField.report(self, fired: [Bool], edit events: List<Event>) {
-  if fired.has(true) { events.push(Event { path: @path, bits: number_of(fired) }) }
-}
+// The events of an access that led from this model to `after`. For a read, nothing is `written`.
+fn Model.events(self, after: Model, address: u64, size: Int, written: List<Bool>?) -> List<Event> {
+  var events = List<Event>()
+  for index, item in @fields {
+    trigger = item.field.trigger else continue
+    var fired = List.filled(item.field.width, false)
+    for (i, position) in item.touched(address, size) {
+      is_open = not @is_locked(@fields[@target_of(index)].field) and not item.spent.has(i)
+      fired[i] = match trigger {
+        :on_read => written is none
+        :on_write => written is not none and is_open
+        :on_access => written is none or is_open
+        :on_one => written is some(bits) and bits[position] and is_open
+        :on_change => @value_of(index)[i] != after.value_of(index)[i]
+      }
+    }
 
-// Returns whether the bit triggers an event.
-fn ModelField.read_bit(edit self, i: Int) -> Bool {
-  before = @bits[i]
-  if @field.access is :clear_on_read { @bits[i] = false }
-  trigger = @field.trigger else return false
-  match trigger {
-    :on_read | :on_access => true
-    :on_change => @bits[i] != before
-    :on_write | :on_one => false
+    if fired.has(true) {
+      events.push(Event { path: item.path, bits: number_of(fired) })
+    }
   }
+
+  events.sorted_by(event => event.path)
 }
 
 pub fn Model.read(edit self, address: u64, size: Int) -> Reply fails Fault {
   @check_bytes(address, size)
-  value = @visible(address, size)
-  var events = List<Event>()
+  before = copy self
   for edit item in @fields {
-    var fired = List.filled(item.field.width, false)
-    for (i, _) in item.touched(address, size) { fired[i] = item.read_bit(i) }
-    item.report(fired, edit events)
+    if item.field.access is not :clear_on_read { continue }
+    for (i, _) in item.touched(address, size) { item.bits[i] = false }
   }
 
-  Reply { value, events: events.sorted_by(event => event.path) }
+  Reply { value: before.visible(address, size), events: before.events(self, address, size, none) }
 }
 
 pub fn is_forbidden(field: Field, bits: [Bool]) -> Bool {
@@ -111,55 +136,66 @@ pub fn is_forbidden(field: Field, bits: [Bool]) -> Bool {
   }
 }
 
-// Returns whether the bit triggers an event.
-fn ModelField.write_bit(edit self, i: Int, is_one: Bool) -> Bool {
-  if @spent.has(i) { return false }
-  before = @bits[i]
-  match @field.access {
+// A write to one bit, through a field that has this access.
+fn ModelField.write_bit(edit self, i: Int, is_one: Bool, access: Access) {
+  match access {
     :read_write => @bits[i] = is_one
     :write_one_to_clear => if is_one { @bits[i] = false }
     :write_one_to_set => if is_one { @bits[i] = true }
-    :write_once => {
-      @bits[i] = is_one
-      _ = @spent.add(i)
-    }
+    :write_once => if @spent.add(i) { @bits[i] = is_one }
     :read_only | :constant | :hidden | :clear_on_read | :reserved => {}
   }
+}
 
-  trigger = @field.trigger else return false
-  match trigger {
-    :on_write | :on_access => true
-    :on_one => is_one
-    :on_change => @bits[i] != before
-    :on_read => false
+// The fields that a write touches: stores from the lowest position up, then clears, then sets.
+fn Model.write_order(self, address: u64, size: Int) -> List<Int> {
+  var order = List<(Bool, Bool, Int, Int)>()
+  for index, item in @fields {
+    (_, position) = item.touched(address, size).first() else continue
+    access = item.field.access
+    order.push((access is :write_one_to_set, access is :write_one_to_clear, position, index))
   }
+
+  order.sorted().map(entry => entry.3)
 }
 
 pub fn Model.write(edit self, address: u64, size: Int, value: u64) -> Reply fails Fault {
   @check_bytes(address, size)
   written = bits_of(value, 64)
-  var fields = @fields, events = List<Event>()
-  for edit item in fields {
-    is_locked = @is_locked(item.field)
-    var offered = copy item.bits, fired = List.filled(item.field.width, false)
+
+  // Each target's value as the write would leave it, if it weren't locked.
+  var results = Map<Int, ModelField>()
+  for index in @write_order(address, size) {
+    item = @fields[index]
+    target = @fields[@target_of(index)]
+    edit result = results.get_or_insert(@target_of(index), target)
+    var offered = copy target.bits
     for (i, position) in item.touched(address, size) {
       offered[i] = written[position]
-      if not is_locked { fired[i] = item.write_bit(i, written[position]) }
+      result.write_bit(i, written[position], item.field.access)
     }
 
-    if is_forbidden(item.field, offered) or is_forbidden(item.field, item.bits) {
-      fail :forbidden_value
-    }
-
-    item.report(fired, edit events)
+    is_offer = item.field.alias_of is none or item.field.access is :read_write
+    if is_offer and is_forbidden(target.field, offered) { fail :forbidden_value }
   }
 
-  @fields = fields
-  Reply { value: @visible(address, size), events: events.sorted_by(event => event.path) }
+  var after = copy self
+  for index, result in results {
+    // A locked write-once field is judged only by what it's offered, as it was before aliases.
+    is_locked = @is_locked(result.field)
+    if is_locked and result.field.access is :write_once { continue }
+    if is_forbidden(result.field, result.bits) { fail :forbidden_value }
+    if not is_locked { after.fields[index] = result }
+  }
+
+  events = @events(after, address, size, written)
+  self = after
+  Reply { value: @visible(address, size), events }
 }
 
 pub fn Model.set(edit self, index: Int, value: u64) fails InvalidValue {
   edit item = @fields[index]
+  if item.field.alias_of is not none { fail :alias }
   if item.field.access is :constant | :reserved { fail :fixed }
   bits = bits_of(value, item.field.width)
   if number_of(bits) != value { fail :too_wide }

@@ -1,5 +1,6 @@
 // A slow, plain version of saving, checking and restoring, which finds everything by its path.
-import guestregs { Difference, Field, Mismatch, Register, SavedField, SavedRegister, Snapshot }
+import guestregs { Alias, Difference, Field, Mismatch, Register }
+import guestregs { SavedField, SavedRegister, Snapshot }
 import ./model { Model, ModelField, bits_of, is_forbidden, number_of }
 
 fn saved_field(item: ModelField) -> SavedField {
@@ -12,6 +13,7 @@ fn saved_field(item: ModelField) -> SavedField {
     locked_by: field.locked_by,
     value: number_of(item.bits),
     spent: number_of(List.filled_by(field.width, i => item.spent.has(i))),
+    alias: field.alias_of.map(target => Box.of(Alias { target, mask: field.masked_by })),
   }
 }
 
@@ -44,12 +46,17 @@ fn register_difference(saved: SavedRegister, model: Model) -> Difference? {
 fn field_difference(saved: SavedField, path: Str, model: Model) -> Difference? {
   field = model.fields.first_where(item => item.path == path)?.field else return :missing
   if field.access != saved.access { return :other_access }
+  if field.alias_of != saved.alias?.target or field.masked_by != saved.alias?.mask {
+    return :other_alias
+  }
+
   if field.access is not :hidden and (field.bit != saved.bit or field.width != saved.width) {
     return :moved
   }
 
   if field.locked_by != saved.locked_by { return :other_lock }
   if field.access is :constant and saved.value != field.reset { return :other_constant }
+  if field.alias_of is not none and saved.value != 0 { return :bad_value }
   if not fits(saved.value, field) or is_forbidden(field, bits_of(saved.value, field.width)) {
     return :bad_value
   }
@@ -67,20 +74,24 @@ fn check(name: Str, own: Difference?, edit seen: Set<Text>, edit found: List<Mis
 
 pub fn plain_mismatches(saved: Snapshot, model: Model) -> List<Mismatch> {
   var found = List<Mismatch>(), names = Set<Text>(), paths = Set<Text>()
+  var moved = Model.new(model.registers)  // It takes each field that matches.
   for register in saved.registers {
     own = register_difference(register, model)
     check(register.name, own, edit names, edit found)
     if own == :missing { continue }
     for field in register.fields {
       path = "{register.name}.{field.name}"
-      check(path, field_difference(field, path, model), edit paths, edit found)
+      difference = field_difference(field, path, model)
+      if difference is none and not paths.has(path) { restore_field(edit moved, path, field) }
+      check(path, difference, edit paths, edit found)
     }
   }
 
   // The fields that weren't saved are listed a word at a time.
   for word in Set.of(model.registers.map(register => register.address / 8)) {
-    for item in model.fields.filter(other => other.register.address / 8 == word) {
-      if not paths.has(item.path) and item.field.access is not :hidden and item.field.reset != 0 {
+    for index, item in moved.fields {
+      if item.register.address / 8 != word or paths.has(item.path) { continue }
+      if item.field.access is not :hidden and moved.value_of(index).has(true) {
         found.push(Mismatch { name: item.path, difference: :new_bits })
       }
     }
@@ -94,14 +105,18 @@ pub fn plain_restore(saved: Snapshot, registers: [Register]) -> Model {
   var model = Model.new(registers)
   for register in saved.registers {
     for field in register.fields {
-      edit item = model.fields.first_where(other => other.path == "{register.name}.{field.name}")
-        else panic("a missing field is a mismatch")
-      item.bits = bits_of(field.value, item.field.width)
-      for i, is_spent in bits_of(field.spent, 64) {
-        if is_spent { _ = item.spent.add(i) }
-      }
+      restore_field(edit model, "{register.name}.{field.name}", field)
     }
   }
 
   model
+}
+
+fn restore_field(edit model: Model, path: Str, field: SavedField) {
+  edit item = model.fields.first_where(other => other.path == path)
+    else panic("a missing field is a mismatch")
+  item.bits = bits_of(field.value, item.field.width)
+  for i, is_spent in bits_of(field.spent, 64) {
+    if is_spent { _ = item.spent.add(i) }
+  }
 }

@@ -1,5 +1,5 @@
 // Random layouts, and random things to do with them.
-import guestregs { Access, Allowed, Field, Register, SavedField, Snapshot, Trigger }
+import guestregs { Access, Alias, Allowed, Field, Register, SavedField, Snapshot, Trigger }
 import random { Rng }
 
 // Two neighbors, one a little way off, and two that are far apart.
@@ -48,6 +48,84 @@ pub fn sample_large_registers(edit rng: Rng) -> List<Register> {
   add_locks(edit rng, edit registers, 40)
   rng.shuffle(edit registers)
   registers
+}
+
+// Fields of one or two widths, of which about half are aliases. There are few enough values for one
+// write to reach the same one several times.
+pub fn sample_aliased_registers(edit rng: Rng) -> List<Register> {
+  widths = List.filled_by(2, _ => pick(edit rng, [1, 2, 3, 5, 8, 12, 20, 32, 64]))
+  accesses = List.filled(4, Access.read_write) + copy Access.all
+  var registers = List<Register>()
+  for start in few_words[..rng.between(2, few_words.size)] {
+    size = pick(edit rng, [8, 4])
+    for byte in 0..8 by size {
+      var fields = List<Field>(), bit = rng.below(2) * rng.below(8)
+      loop {
+        width = pick(edit rng, widths)
+        if bit + width > 8 * size { break }
+        access = pick(edit rng, accesses)
+        fields.push(sample_field(edit rng, "f{fields.size}", bit, width, access))
+        bit += width + rng.below(2) * rng.below(12)
+      }
+
+      rng.shuffle(edit fields)
+      registers.push(Register {
+        name: "r{registers.size}",
+        address: start + u64(byte),
+        size,
+        fields,
+      })
+    }
+  }
+
+  add_locks(edit rng, edit registers, 4)
+  add_aliases(edit rng, edit registers)
+  rng.shuffle(edit registers)
+  registers
+}
+
+// Turns fields into aliases, apart from locks' keys and a few that serve as targets and masks.
+fn add_aliases(edit rng: Rng, edit registers: [Register]) {
+  var sources = List<(Text, Field)>(), keys = Set<Text>()
+  for register in registers {
+    for field in register.fields {
+      if field.locked_by is some(key) { _ = keys.add(key) }
+      if field.access is not (:hidden | :reserved) {
+        sources.push(("{register.name}.{field.name}", field))
+      }
+    }
+  }
+
+  sources = rng.sample(sources, min(sources.size, rng.between(1, 6)))
+  for edit register in registers {
+    for edit field in register.fields {
+      path = "{register.name}.{field.name}"
+      if keys.has(path) or sources.any(source => source.0 == path) or rng.chance(0.4) { continue }
+      fitting = sources.filter(source => source.1.width == field.width)
+      (alias_of, target) = rng.choice(fitting) else continue
+      access = if target.access is :read_only | :constant | :write_once {
+        Access.read_only
+      } else {
+        pick(edit rng, [Access.read_only, :read_write, :write_one_to_clear, :write_one_to_set])
+      }
+
+      masked_by = if access is :read_only and rng.chance(0.5) {
+        rng.choice(fitting)?.0
+      } else {
+        none
+      }
+
+      field = Field {
+        ..field,
+        access,
+        reset: 0,
+        allowed: :any,
+        locked_by: none,
+        alias_of,
+        masked_by,
+      }
+    }
+  }
 }
 
 // The address of each word that has a register.
@@ -140,7 +218,8 @@ fn alter_fields(edit rng: Rng, edit fields: List<SavedField>) {
   if fields.is_empty() { return }
   index = rng.below(fields.size)
   bits = sample_bits(edit rng, (fields[index].width + rng.below(2)).clamp(1, 64))
-  match rng.below(14) {
+  other = "r{rng.below(2)}.f0"
+  match rng.below(16) {
     0 => rng.shuffle(edit fields)
     1 | 2 => _ = fields.remove(index)
     3 => fields.insert(rng.below(fields.size + 1), copy fields[index])
@@ -150,6 +229,14 @@ fn alter_fields(edit rng: Rng, edit fields: List<SavedField>) {
     7 => fields[index].access = pick(edit rng, Access.all)
     8 => fields[index].locked_by = if rng.chance(0.5) { "r0.f0" } else { none }
     9 | 10 => fields[index].value = bits
+    11 => fields[index].alias = if rng.chance(0.5) {
+      Box.of(Alias { target: other, mask: none })
+    } else {
+      none
+    }
+    12 => if edit fields[index].alias is some(alias) {
+      alias.mask = if rng.chance(0.5) { other } else { none }
+    }
     else => fields[index].spent = bits
   }
 }
