@@ -54,7 +54,8 @@ pub fn sample_large_registers(edit rng: Rng) -> List<Register> {
 // write to reach the same one several times.
 pub fn sample_aliased_registers(edit rng: Rng) -> List<Register> {
   widths = List.filled_by(2, _ => pick(edit rng, [1, 2, 3, 5, 8, 12, 20, 32, 64]))
-  accesses = List.filled(4, Access.read_write) + copy Access.all
+  accesses =
+    List.filled(4, Access.read_write) + List.filled(2, Access.clear_on_read) + copy Access.all
   var registers = List<Register>()
   for start in few_words[..rng.between(2, few_words.size)] {
     size = pick(edit rng, [8, 4])
@@ -109,6 +110,7 @@ fn add_aliases(edit rng: Rng, edit registers: [Register]) {
         pick(edit rng, [Access.read_only, :read_write, :write_one_to_clear, :write_one_to_set])
       }
 
+      if rng.chance(0.3) { field.trigger = :on_change }
       masked_by = if access is :read_only and rng.chance(0.5) {
         rng.choice(fitting)?.0
       } else {
