@@ -2,17 +2,29 @@
 part of layout
 
 // They're in the order that a write takes them.
-internal fn Layout.links_of(self, index: Size) -> [Link] { @links[index] }
+internal fn Layout.links_of(self, index: Size) -> [Link] {
+  claim result == @links_in(index)
+
+  @links[index]
+}
 
 // What a word's aliases show, each at its own position.
 internal fn Layout.alias_bits(self, index: Size, state: [u64]) -> u64 {
+  claim result == @alias_bits_in(index, state)
+
   links.shown_by(@links[index], state) & @words()[index].aliased
 }
 
 // Whether a write to a word's links offers a forbidden value, or would leave one if nothing were
 // locked.
 internal fn Layout.links_forbid(self, index: Size, state: [u64], touched: u64, data: u64) -> Bool {
-  for link in @links[index] {
+  claim result == @links_reject(index, state, touched, data)
+
+  for done, link in @links[index] {
+    invariant every earlier in @links[index][..done] {
+      not @rejects(index, earlier, state, touched, data)
+    }
+
     if link.field.span.mask & touched == 0 { continue }
     values = @tables.slot(link.target).limit else continue
     bits = state[link.target.word]
@@ -40,8 +52,25 @@ fn alias_flaw(field: Field) -> Flaw? {
 }
 
 fn Tables.check_aliases(self) fails InvalidLayout {
-  for register in @registers {
-    for slot in @slots_of(register) {
+  claim if succeeds and own_all_slots(@registers, @words) {
+    every word in @words {
+      every slot in word.slots { @has_sources(slot) }
+    }
+  }
+
+  for done, register in @registers {
+    invariant every earlier in @registers[..done] {
+      every at in earlier.first_slot..earlier.end_slot {
+        @has_sources(@words[earlier.word].slots[at])
+      }
+    }
+
+    for next in register.first_slot..register.end_slot {
+      invariant every at in register.first_slot..next {
+        @has_sources(@words[register.word].slots[at])
+      }
+
+      slot = @words[register.word].slots[next]
       if @source_flaw(slot) is some(flaw) {
         fail InvalidLayout { name: path_of(register.name, slot.name), flaw }
       }
@@ -50,6 +79,8 @@ fn Tables.check_aliases(self) fails InvalidLayout {
 }
 
 fn Tables.source_flaw(self, slot: Slot) -> Flaw? {
+  claim (result is none) == @has_sources(slot)
+
   alias = try slot.alias
   target = @source(alias.target, slot) else return :bad_target
   if alias.mask is some(path) and @source(path, slot) is none { return :bad_mask }
@@ -70,6 +101,8 @@ fn Tables.source(self, path: Str, alias: Slot) -> FieldId? {
 
 // The path of the key that guards a field. An alias has its target's.
 fn Tables.key_path(self, slot: Slot) -> Str? {
+  claim result == @key_of(slot)
+
   alias = slot.alias else return try slot.locked_by
   try @slot(try @field(alias.target)).locked_by
 }
@@ -77,10 +110,19 @@ fn Tables.key_path(self, slot: Slot) -> Str? {
 // A word with no alias has no links. In any other, the fields that could share a value with an
 // alias have them too, so that a write can take them all in order.
 fn Tables.compile_links(self, index: Size) -> List<Link> {
+  claim if every slot in @words[index].slots { @has_sources(slot) } { @are_links_of(index, result) }
+
   word = @words[index]
   var found = List<Link>()
   if word.aliased == 0 { return found }
   for at in 0..word.slots.size {
+    invariant every link in found { @is_link(index, link) }
+    invariant every earlier in 0..at {
+      if @has_sources(word.slots[earlier]) and needs_link(word.slots[earlier]) {
+        any link in found { link.field.slot == earlier }
+      }
+    }
+
     if @link_of(index, at) is some(link) { found.push(link) }
   }
 
@@ -89,6 +131,11 @@ fn Tables.compile_links(self, index: Size) -> List<Link> {
 }
 
 fn Tables.link_of(self, index: Size, at: Size) -> Link? {
+  claim if result is some(link) { @is_link(index, link) and link.field.slot == at }
+  claim if @has_sources(@words[index].slots[at]) and needs_link(@words[index].slots[at]) {
+    result is not none
+  }
+
   field = @id_of(index, at)
   alias = @slot(field).alias else {
     return if field.access.is_rewritable() {

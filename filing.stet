@@ -138,9 +138,18 @@ internal spec fn Layout.is_locked(self, slot: Slot, state: [u64]) -> Bool {
   @tables.is_locked(slot, state)
 }
 
+// The path of a field's key. An alias has its target's.
+spec fn Tables.key_of(self, slot: Slot) -> Text? {
+  opaque
+
+  alias = slot.alias else return slot.locked_by
+  target = try @find(alias.target)
+  @words[target.word].slots[target.slot].locked_by
+}
+
 // Whether a field has a key, and that isn't zero in this state.
 spec fn Tables.is_locked(self, slot: Slot, state: [u64]) -> Bool {
-  slot.locked_by is some(path)
+  @key_of(slot) is some(path)
     and @find(path) is some(key)
     and key.word < state.size
     and state[key.word] & key.span.mask != 0
@@ -157,11 +166,15 @@ spec fn Tables.stay_inside(self, word: Word, locks: Locks) -> Bool {
 }
 
 // Whether they guard all of a field while it's locked, and none of it otherwise. Any key that it
-// names has to exist, and can't be hidden.
+// names has to exist, and can't be hidden or an alias.
 spec fn Tables.locks_as_described(self, slot: Slot, locks: Locks) -> Bool {
   opaque
 
-  (if slot.locked_by is some(path) { @find(path) is some(key) and key.access is not :hidden })
+  (if @key_of(slot) is some(path) {
+    @find(path) is some(key)
+      and key.access is not :hidden
+      and @words[key.word].slots[key.slot].alias is none
+  })
     and every state: List<u64> {
       locks.locked_in(state) & slot.span.mask == all_if(@is_locked(slot, state), slot.span.mask)
     }
@@ -246,7 +259,9 @@ proof fn keeps_locks(a: Tables, b: Tables, index: Size, locks: Locks) {
   claim b.are_locks_of(b.words[index], locks)
 
   prove every slot in a.words[index].slots { b.locks_as_described(slot, locks) } by {
-    if slot.locked_by is some(path) { prove a.find(path) == b.find(path) }
+    if slot.alias is some(alias) { prove a.find(alias.target) == b.find(alias.target) }
+    prove a.key_of(slot) == b.key_of(slot)
+    if a.key_of(slot) is some(path) { prove a.find(path) == b.find(path) }
 
     unfold a.locks_as_described(slot, locks)
   }
@@ -267,7 +282,7 @@ internal proof fn locks_alike(layout: Layout, index: Size, a: List<u64>, b: List
     (word.locks.locked_in(a) ^ word.locks.locked_in(b)) & slot.span.mask == 0
   } by {
     prove layout.tables.locks_as_described(slot, word.locks)
-    if slot.locked_by is some(path) and layout.tables.find(path) is some(key) {
+    if layout.tables.key_of(slot) is some(path) and layout.tables.find(path) is some(key) {
       key_word = layout.words()[key.word]
       shows_alike(key_word, key_word.slots[key.slot], a[key.word], b[key.word])
     }

@@ -2,7 +2,7 @@
 part of snapshot
 
 // Whether it names nothing twice, each of its fields suits one of the layout's, and it has each of
-// those that doesn't start blank.
+// those that's an alias or doesn't start blank.
 internal spec fn Snapshot.fits(self, layout: Layout) -> Bool {
   opaque
 
@@ -17,7 +17,7 @@ internal spec fn Snapshot.fits(self, layout: Layout) -> Bool {
     and every register in layout.registers() {
       every at in register.first_slot..register.end_slot {
         layout.slot_at(register.word, at) is some(slot)
-          and (slot.starts_blank() or @names(register, slot))
+          and (slot.needs_no_saving() or @names(register, slot))
       }
     }
 }
@@ -87,12 +87,12 @@ proof fn lacks_nothing(findings: Findings, snapshot: Snapshot, layout: Layout) {
 
   prove every register in layout.registers() {
     every at in register.first_slot..register.end_slot {
-      word = layout.words()[register.word]
-      word.slots[at].span.mask & (word.visible_reset() & ~findings.seen_bits[register.word]) == 0
+      layout.words()[register.word].slots[at].span.mask & findings.new_bits(layout, register.word)
+        == 0
     }
   } by {
     own = layout.words()[register.word]
-    prove own.slots[at].starts_blank() or findings.has_seen(layout, register.word, at)
-    shows_new_bits(own, at, findings.seen_bits[register.word])
+    prove own.slots[at].needs_no_saving() or findings.has_seen(layout, register.word, at)
+    shows_new_bits(findings, layout, register.word, at)
   }
 }

@@ -1,15 +1,15 @@
 // Checks a host's descriptions, and compiles them into words.
-part aliases, filing
+part aliases, filing, linking
 
 import ./description { Access, Field, Register, fingerprint_of, path_of }
 import ./directory { Directory }
-import ./links { Link }
+import ./links { Link, after_links, reach_of, shown_in, value_in }
 import ./locks { Lock, Locks }
 import ./masks { all_if }
 import ./slot { Slot, bits_of, one_has_a_bit }
 import ./state
 import ./word { Word, have_same_fields, shows_alike }
-import ./span { Span }
+import ./span { Span, fits_in, reads_back }
 
 pub table Flaw   | explanation: Str {
   bad_name       | "needs a name that isn't empty and has no dot"
@@ -78,6 +78,11 @@ pub type Layout { tables: Frozen<Tables>, links: Frozen<List<List<Link>>> }
   claim state.has_room(@tables.words, @tables.reset_state.size)
   claim state.shares_no_bits(@tables.words)
   claim state.is_reset(@tables.reset_state, @tables.words)
+  claim every word in @tables.words {
+    every slot in word.slots { @tables.has_sources(slot) }
+  }
+  claim @links.size == @tables.words.size
+  claim every index, own in @links { @tables.are_links_of(index, own) }
 
 pub fn Layout.new(registers: [Register]) -> Layout fails InvalidLayout {
   claim if succeeds { result.is_compiled_from(registers) }

@@ -18,7 +18,7 @@ internal proof fn reads_in_place(bank: Bank, id: FieldId, register: Register, fi
     every bit in 0..field.width {
       if bank.is_shown_by(register.address, register.size, value) {
         has_bit(value, field.bit + bit)
-          == (field.access is not :hidden and has_bit(bank.held(id).value, bit))
+          == (field.access is not :hidden and has_bit(bank.value_of(id.word, id.slot), bit))
       }
     }
   } by {
@@ -27,20 +27,17 @@ internal proof fn reads_in_place(bank: Bank, id: FieldId, register: Register, fi
     first = 8 * Int(register.address % 8)
     touched = Span.of_bytes(register.address, register.size)?.mask else 0
     unfold is_slot_for(slot, register, field)
-    unfold held(bank.layout, bank.state, id.word, id.slot)
-    prove word.masks.readable & slot.span.mask == all_if(not slot.is_hidden(), slot.span.mask) by {
-      unfold word.masks.give(slot.access, slot.span.mask)
-    }
-
+    shows_field(bank, id.word, id.slot)
     prove has_bit(slot.span.mask, first + field.bit + bit)
       and has_bit(touched, first + field.bit + bit)
     shows_bit(
-      bank.state[id.word],
-      word.masks.readable,
+      bank.visible_in(id.word),
       touched,
-      slot.span.mask,
+      slot.span,
+      bank.value_of(id.word, id.slot),
       first,
-      field.bit + bit,
+      field.bit,
+      bit,
     )
   }
 
@@ -48,13 +45,25 @@ internal proof fn reads_in_place(bank: Bank, id: FieldId, register: Register, fi
     and has_bit(own.mask, 8 * Int(register.address % 8))
 }
 
-proof fn shows_bit(bits: u64, readable: u64, touched: u64, mask: u64, first: Shift, bit: Shift) {
-  require has_bit(mask, first + bit), has_bit(touched, first + bit)
+proof fn shows_bit(
+  bits: u64,
+  touched: u64,
+  span: Span,
+  value: u64,
+  first: Shift,
+  offset: Shift,
+  bit: Shift,
+) {
+  require span.shift == first + offset
+  require has_bit(span.mask, first + offset + bit), has_bit(touched, first + offset + bit)
 
-  spec shown = has_bit((bits & readable & touched) >> first, bit)
+  spec shown = has_bit((bits & touched) >> first, offset + bit)
 
-  claim if readable & mask == 0 { not shown } by bits
-  claim if readable & mask == mask { shown == has_bit(bits, first + bit) } by bits
+  claim if bits & span.mask == 0 { not shown }
+  claim if bits & span.mask == span.place(value) { shown == has_bit(value, bit) }
+
+  prove shown == has_bit(bits & span.mask, span.shift + bit)
+  prove has_bit(span.place(value), span.shift + bit) == has_bit(value, bit)
 }
 
 internal proof fn writes_in_place(
@@ -69,12 +78,14 @@ internal proof fn writes_in_place(
     field.access is :read_write,
     field.locked_by is none
   require after.is_after_write(before, register.address, register.size, value)
+  require not before.touches_alias(register.address, register.size)
 
   spec word = before.layout.words()[id.word]
   spec slot = word.slots[id.slot]
 
   claim every bit in 0..64 {
-    has_bit(after.held(id).value, bit) == (bit < field.width and has_bit(value, field.bit + bit))
+    has_bit(after.value_of(id.word, id.slot), bit)
+      == (bit < field.width and has_bit(value, field.bit + bit))
   } by {
     first = 8 * Int(register.address % 8)
     touched = Span.of_bytes(register.address, register.size)?.mask else 0
@@ -95,6 +106,11 @@ internal proof fn writes_in_place(
   }
 
   unfold is_slot_for(slot, register, field)
+  prove Span.of_bytes(register.address, register.size) is some(own)
+    and has_bit(own.mask, slot.span.shift)
+    and has_bit(slot.span.mask, slot.span.shift)
+  prove slot.alias is none
+  prove not before.layout.is_locked(slot, before.state)
   prove before.cell_at(id.word).spent & slot.span.mask == 0 by {
     unfold word.masks.give(slot.access, slot.span.mask)
   }

@@ -7,6 +7,27 @@ internal spec fn Bank.held(self, field: FieldId) -> Held {
   held(@layout, @state, field.word, field.slot)
 }
 
+// A field's value. An alias's is its target's, less any masked bits.
+internal spec fn Bank.value_of(self, word: Int, at: Int) -> u64 {
+  slot = @layout.slot_at(word, at) else return 0
+  if slot.alias is none {
+    held(@layout, @state, word, at).value
+  } else {
+    @layout.alias_value(slot, @state)
+  }
+}
+
+// What a word's own bits have of the fields that aren't hidden.
+spec fn Bank.own_visible(self, index: Int) -> u64 {
+  word = @layout.words().get(index) else return 0
+  @state[index] & visible_bits_of(word.slots)
+}
+
+// The same, with what its aliases show. `shows_field` says what that is for each field.
+spec fn Bank.visible_in(self, index: Int) -> u64 {
+  @own_visible(index) | @layout.alias_bits_in(index, @state)
+}
+
 // Whether each field has its reset value, and nothing is spent.
 spec fn Bank.is_reset(self) -> Bool {
   every index, word in @layout.words() {
@@ -120,9 +141,7 @@ internal spec fn Bank.is_shown_by(self, address: u64, size: Int, value: u64) -> 
   bytes = Span.of_bytes(address, size) else return false
   index = @layout.find_word(address) else return false
   index < @layout.words().size
-    and value
-      == (@state[index] & visible_bits_of(@layout.words()[index].slots) & bytes.mask)
-        >> (8 * Int(address % 8))
+    and value == (@visible_in(index) & bytes.mask) >> (8 * Int(address % 8))
 }
 
 // Whether each field that was locked is as it was.

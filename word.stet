@@ -2,7 +2,7 @@
 // operations whether it covers part of a register, all of one or several small ones.
 import ./description { Access, Trigger }
 import ./locks { Locks }
-import ./masks { Masks }
+import ./masks { Masks, all_if }
 import ./screen { Screen }
 import ./slot { Slot, bits_of, visible_bits_of, one_has_a_bit }
 import ./span { Span, adds_whole_bytes, fits_in, is_whole_bytes, splits_alike }
@@ -58,6 +58,10 @@ pub type Word {
   claim @masks.lie_in(@occupied) and @reset & ~@occupied == 0
   claim every slot in @slots { slot.span.mask & ~@occupied == 0 }
   claim every slot in @slots { @masks.give(slot.access, slot.span.mask) }
+  claim @aliased & ~@occupied == 0
+  claim every slot in @slots {
+    @aliased & slot.span.mask == all_if(slot.alias is not none, slot.span.mask)
+  }
   claim every slot in @slots { @reset & slot.span.mask == slot.span.place(slot.reset) }
   claim every i, slot in @slots {
     every j, other in @slots { i == j or slot.span.mask & other.span.mask == 0 }
@@ -107,6 +111,12 @@ pub fn Word.add_field(edit self, take slot: Slot) -> Bool {
     @reset & other.span.mask == other.span.place(other.reset)
   } by {
     adds_only(old @reset, slot.span.place(slot.reset), mask, other.span.mask)
+  }
+
+  prove every other in @slots + [slot] {
+    @aliased & other.span.mask == all_if(other.alias is not none, other.span.mask)
+  } by {
+    adds_only(old @aliased, all_if(slot.alias is not none, mask), mask, other.span.mask)
   }
 
   if slot.limit is some(values) {
@@ -417,7 +427,7 @@ pub proof fn write_keeps_values(word: Word, cell: Cell, touched: u64, data: u64,
   spec open = touched & ~(cell.spent | locked)
 
   require word.admits(cell.bits), not word.refuses(cell.bits, touched, open, data)
-  require cell.spent & ~word.masks.write_once == 0
+  require cell.spent & ~word.masks.write_once == 0, open & word.aliased == 0
   require every slot in word.slots {
     locked & slot.span.mask == 0 or locked & slot.span.mask == slot.span.mask
   }
@@ -429,6 +439,10 @@ pub proof fn write_keeps_values(word: Word, cell: Cell, touched: u64, data: u64,
   prove every slot in word.slots { slot.admits(slot.span.extract(after)) } by {
     mask = slot.span.mask
     takes_all_or_none(word.masks, slot.access, mask, cell, touched, data, locked)
+    if slot.alias is not none {
+      leaves_closed(word.masks, cell.bits, open, data, word.aliased, mask)
+    }
+
     if after & mask != cell.bits & mask and slot.limit is some(values) {
       prove word.limits.has(Limit { span: slot.span, values: values.value })
       prove slot.permits(slot.span.extract(offered))
@@ -496,4 +510,10 @@ proof fn takes_all_or_none(
   }
 
   unfold masks.give(access, mask)
+}
+
+proof fn leaves_closed(masks: Masks, bits: u64, open: u64, data: u64, closed: u64, mask: u64) {
+  require open & closed == 0, closed & mask == mask
+
+  claim masks.written(bits, open, data) & mask == bits & mask
 }
