@@ -1,23 +1,44 @@
 // Checks each alias against the fields that it names, and links it to them.
 part of layout
 
-// They're in the order that a write takes them.
-internal fn Layout.links_of(self, index: Size) -> [Link] {
-  claim result == @links_in(index)
-
-  @links[index]
-}
-
 // What a word's aliases show, each at its own position.
 internal fn Layout.alias_bits(self, index: Size, state: [u64]) -> u64 {
+  require index < @words().size, state.size >= @words().size
+
   claim result == @alias_bits_in(index, state)
 
-  links.shown_by(@links[index], state) & @words()[index].aliased
+  var bits = u64(0)
+  for done, link in @links[index] {
+    invariant bits == shown_in(@links[index][..done], state)
+
+    bits |= link.shown(state)
+  }
+
+  bits & @words()[index].aliased
+}
+
+// Passes a write to each of a word's links in turn.
+internal fn Layout.write_links(self, index: Size, edit state: [u64], open: u64, data: u64) {
+  require index < @words().size, state.size >= @words().size
+
+  claim every word in 0..state.size {
+    state[word] == after_links(@links_in(index), word, (old state)[word], open, data)
+  }
+
+  for done, link in @links[index] {
+    invariant every word in 0..state.size {
+      state[word] == after_links(@links[index][..done], word, (old state)[word], open, data)
+    }
+
+    state[link.target.word] = link.written(state[link.target.word], open, data)
+  }
 }
 
 // Whether a write to a word's links offers a forbidden value, or would leave one if nothing were
 // locked.
 internal fn Layout.links_forbid(self, index: Size, state: [u64], touched: u64, data: u64) -> Bool {
+  require index < @words().size, state.size >= @words().size
+
   claim result == @links_reject(index, state, touched, data)
 
   for done, link in @links[index] {
@@ -110,6 +131,7 @@ fn Tables.key_path(self, slot: Slot) -> Str? {
 // A word with no alias has no links. In any other, the fields that could share a value with an
 // alias have them too, so that a write can take them all in order.
 fn Tables.compile_links(self, index: Size) -> List<Link> {
+  claim result.all(link => @has(link.target) and @has(link.mask))
   claim if every slot in @words[index].slots { @has_sources(slot) } { @are_links_of(index, result) }
 
   word = @words[index]

@@ -83,6 +83,9 @@ pub type Layout { tables: Frozen<Tables>, links: Frozen<List<List<Link>>> }
   }
   claim @links.size == @tables.words.size
   claim every index, own in @links { @tables.are_links_of(index, own) }
+  claim every own in @links {
+    own.all(link => @tables.has(link.target) and @tables.has(link.mask))
+  }
 
 pub fn Layout.new(registers: [Register]) -> Layout fails InvalidLayout {
   claim if succeeds { result.is_compiled_from(registers) }

@@ -27,10 +27,14 @@ spec fn Tables.is_link(self, index: Int, link: Link) -> Bool {
   opaque
 
   Link { field, target, mask } = link
-  @has(field) and field.word == index and match @words[field.word].slots[field.slot].alias {
-    some(alias) => @find(alias.target) == target and @find(alias.mask else alias.target) == mask
-    none => field.access.is_rewritable() and target == field and mask == field
-  }
+  @has(field)
+    and field.word == index
+    and @has(target)
+    and @has(mask)
+    and match @words[field.word].slots[field.slot].alias {
+      some(alias) => @find(alias.target) == target and @find(alias.mask else alias.target) == mask
+      none => field.access.is_rewritable() and target == field and mask == field
+    }
 }
 
 // Whether these are a word's links, in the order that a write takes them.
@@ -146,12 +150,6 @@ proof fn links_are_sound(layout: Layout, index: Size) {
     unfold layout.tables.key_of(own)
     unfold layout.tables.key_of(layout.words()[link.target.word].slots[link.target.slot])
   }
-}
-
-internal proof fn links_stay_inside(layout: Layout, index: Size) {
-  claim every link in layout.links_in(index) { layout.has(link.target) and layout.has(link.mask) }
-
-  if index < layout.words().size { links_are_sound(layout, index) }
 }
 
 // Each alias shows its target's value, less any masked bits, and no other field shows anything.

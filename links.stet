@@ -17,23 +17,10 @@ internal fn Link.rank(self) -> Int {
 }
 
 // The value that it shows, at its own position.
-fn Link.shown(self, state: [u64]) -> u64 {
+internal inline fn Link.shown(self, state: [u64]) -> u64 {
   @field.span.place(
     @target.span.extract(state[@target.word]) & @mask.span.extract(state[@mask.word])
   )
-}
-
-internal fn shown_by(links: [Link], state: [u64]) -> u64 {
-  claim result == shown_in(links, state)
-
-  var bits = u64(0)
-  for done, link in links {
-    invariant bits == shown_in(links[..done], state)
-
-    bits |= link.shown(state)
-  }
-
-  bits
 }
 
 // What its target's word holds after a write of `data` to the bits that are `open`.
@@ -53,7 +40,7 @@ internal fn Link.written(self, bits: u64, open: u64, data: u64) -> u64 {
 // Moves the field's part of these bits to its target's position.
 internal fn Link.carry(self, bits: u64) -> u64 { @target.span.place(@field.span.extract(bits)) }
 
-// What `store` would leave in one word, which now holds `bits`.
+// What a write to these links would leave in one word, which now holds `bits`.
 internal fn preview(links: [Link], word: Size, bits: u64, open: u64, data: u64) -> u64 {
   claim result == after_links(links, word, bits, open, data)
 
@@ -65,20 +52,6 @@ internal fn preview(links: [Link], word: Size, bits: u64, open: u64, data: u64) 
   }
 
   after
-}
-
-internal fn store(links: [Link], edit state: [u64], open: u64, data: u64) {
-  claim every word in 0..state.size {
-    state[word] == after_links(links, word, (old state)[word], open, data)
-  }
-
-  for done, link in links {
-    invariant every word in 0..state.size {
-      state[word] == after_links(links[..done], word, (old state)[word], open, data)
-    }
-
-    state[link.target.word] = link.written(state[link.target.word], open, data)
-  }
 }
 
 // The rest says what links do. It's never compiled.

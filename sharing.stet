@@ -383,7 +383,7 @@ proof fn stores_links(
 
   claim bank.leaves_state(state, index, touched, data)
 
-  layout.links_stay_inside(bank.layout, index)
+  prove every link in own { link.target.word < words.size }
   prove every other, word in words {
     cell_in(state, words, other) == bank.cell_after(other, index, touched, data)
   } by {

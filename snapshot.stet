@@ -3,7 +3,7 @@ part restoring, fitting
 
 import bytes { Bytes }
 import ./description { Access, Alias, path_of }
-import ./layout { Layout, Placed, links_stay_inside, shows_alias }
+import ./layout { Layout, Placed, shows_alias }
 import ./masks { all_if }
 import ./slot { Slot }
 import ./span { reads_back, same_run }
@@ -302,7 +302,6 @@ fn Findings.add_new_bits(edit self, layout: Layout) {
         != any earlier in layout.registers()[..done] { @lacks_bits_of(earlier, layout) }
     }
 
-    proof links_stay_inside(layout, register.word)
     shown = layout.words()[register.word].visible_reset() | layout.alias_bits(register.word, @state)
     new_bits = shown & ~@seen_bits[register.word]
     prove new_bits == @new_bits(layout, register.word)
