@@ -429,18 +429,20 @@ internal proof fn links_alike(
   unfold layout.alias_bits_in(index, b)
 }
 
-// Whether a path leads to a field that isn't hidden.
-internal spec fn Layout.is_visible(self, path: Str) -> Bool {
-  @find(path) is some(field) and field.access is not :hidden
+// Whether a path leads to a field that isn't hidden or an alias.
+internal spec fn Layout.has_source_at(self, path: Str) -> Bool {
+  @find(path) is some(field)
+    and field.access is not :hidden
+    and @words()[field.word].slots[field.slot].alias is none
 }
 
-internal proof fn names_visible(layout: Layout, index: Size, at: Size) {
+internal proof fn names_sources(layout: Layout, index: Size, at: Size) {
   require index < layout.words().size, at < layout.words()[index].slots.size
 
   spec slot = layout.words()[index].slots[at]
 
   claim if slot.alias is some(alias) {
-    layout.is_visible(alias.target) and layout.is_visible(alias.mask else alias.target)
+    layout.has_source_at(alias.target) and layout.has_source_at(alias.mask else alias.target)
   }
 
   unfold layout.tables.has_sources(slot)

@@ -186,8 +186,8 @@ proof fn aliases_agree(a: Bank, word: Size, at: Size, b: Bank, twin_word: Size, 
 
   claim a.layout.alias_value(slot, a.state) == b.layout.alias_value(twin, b.state)
 
-  layout.names_visible(a.layout, word, at)
-  layout.names_visible(b.layout, twin_word, twin_at)
+  layout.names_sources(a.layout, word, at)
+  layout.names_sources(b.layout, twin_word, twin_at)
   if slot.alias is some(alias) {
     keeps_value(a, b, alias.target)
     keeps_value(b, a, alias.target)
@@ -198,7 +198,7 @@ proof fn aliases_agree(a: Bank, word: Size, at: Size, b: Bank, twin_word: Size, 
 
 // A field that isn't hidden or zero has the same value at the same path in the other bank.
 proof fn keeps_value(a: Bank, b: Bank, path: Str) {
-  require a.adds_nothing_to(b), a.layout.is_visible(path)
+  require a.adds_nothing_to(b), a.layout.has_source_at(path)
 
   spec value = a.layout.value_at(path, a.state)
 

@@ -132,3 +132,24 @@ proof fn stores_bit(
 
   claim has_bit(after, first + bit) == has_bit(value, bit) by bits
 }
+
+internal proof fn follows_paths(bank: Bank, id: FieldId, register: Register, field: Field) {
+  require bank.has_described(id, register, field)
+
+  claim if field.alias_of is some(path) {
+    bank.layout.find(path) is some(target)
+      and bank.layout.find(field.masked_by else path) is some(mask)
+      and bank.value_of(id.word, id.slot)
+        == bank.value_of(target.word, target.slot) & bank.value_of(mask.word, mask.slot)
+  }
+
+  slot = bank.layout.words()[id.word].slots[id.slot]
+  unfold is_slot_for(slot, register, field)
+  layout.names_sources(bank.layout, id.word, id.slot)
+  if field.alias_of is some(path) {
+    target = bank.layout.find(path) else never
+    mask = bank.layout.find(field.masked_by else path) else never
+    unfold held(bank.layout, bank.state, target.word, target.slot)
+    unfold held(bank.layout, bank.state, mask.word, mask.slot)
+  }
+}

@@ -3,8 +3,8 @@
 import bytes
 import ./bank { Bank, Fault, Outcome }
 import ./bank {
-  accepts_alike, fits_its_like, moves_intact, reads_alike, reads_in_place, writes_alike,
-  writes_in_place,
+  accepts_alike, fits_its_like, follows_paths, moves_intact, reads_alike, reads_in_place,
+  writes_alike, writes_in_place,
 }
 import ./description { Register, path_of }
 import ./layout { finds_described }
@@ -104,6 +104,28 @@ pub fn read_field(edit bank: Bank, registers: [Register], index: Size, at: Size)
   value = bank.get(id)
   proof if is_described { reads_in_place(bank, id, register, field) }
   (value, bank.read(register.address, register.size).value)
+}
+
+// In any bank at all, a described alias has its target's value, less any masked bits. `read_field`
+// says that the guest reads the same.
+pub fn follows_target(bank: Bank, registers: [Register], index: Size, at: Size) -> Bool {
+  require index < registers.size, at < registers[index].fields.size
+
+  spec is_described = bank.layout.is_compiled_from(registers)
+
+  claim if is_described { succeeds and result }
+
+  register = registers[index]
+  field = register.fields[at]
+  target_path = field.alias_of else return true
+  path = path_of(register.name, field.name)
+  proof if is_described { finds_described(bank.layout, registers, index, at, path) }
+  alias = bank.layout.field(path) else fail Lost.no_such_field
+  proof if is_described { follows_paths(bank, alias, register, field) }
+  target = bank.layout.field(target_path) else fail Lost.no_such_field
+  mask_path = field.masked_by else return bank.get(alias) == bank.get(target)
+  mask = bank.layout.field(mask_path) else fail Lost.no_such_field
+  bank.get(alias) == bank.get(target) & bank.get(mask)
 }
 
 // A write of a register that's accepted gives a plain field the bits at its described position,
