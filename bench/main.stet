@@ -18,6 +18,33 @@ const guarded_fields: List<Field> = [
   Field { name: "base", bit: 48, width: 16, access: :read_write, locked_by: "r0.status" },
 ]
 
+// A value, a register that clears it, and an interrupt line.
+const aliased_fields: List<Field> = [
+  Field { name: "enable", bit: 0, width: 16, access: :write_one_to_set, trigger: :on_change },
+  Field { name: "pending", bit: 16, width: 16, access: :write_one_to_clear },
+  Field { name: "disable", bit: 32, width: 16, access: :write_one_to_clear, alias_of: "r0.enable" },
+  Field {
+    name: "active",
+    bit: 48,
+    width: 16,
+    access: :read_only,
+    alias_of: "r0.pending",
+    masked_by: "r0.enable",
+  },
+]
+
+// The most work that a write can take: each bit but one is an alias of a limited field.
+fn crowded_fields() -> List<Field> {
+  List.filled_by(64, bit => {
+    field = Field { name: "f{bit}", bit, access: :read_write }
+    if bit == 0 {
+      Field { ..field, allowed: :one_of([0, 1]) }
+    } else {
+      Field { ..field, alias_of: "r0.f0" }
+    }
+  })
+}
+
 fn registers(count: Int, stride: u64, fields: [Field]) -> List<Register> {
   List.filled_by(count, i => Register { name: "r{i}", address: u64(i) * stride, size: 8, fields })
 }
@@ -28,6 +55,7 @@ fn time_accesses(
   stride: u64,
   fields: [Field],
   access: fn(edit Bank, u64, Int, u64) -> u64,
+  count: Int = access_count,
 ) {
   var bank = Bank.new(Layout.new(registers(64, stride, fields))), rng = random.new(1)
   plan = List.filled_by(4000, _ => {
@@ -37,11 +65,11 @@ fn time_accesses(
 
   var checksum = u64(0)
   start = Clock.monotonic()
-  for _ in 0..access_count / plan.size {
+  for _ in 0..count / plan.size {
     for (address, size, value) in plan { checksum +%= access(edit bank, address, size, value) }
   }
 
-  nanoseconds = (Clock.monotonic() - start).float_seconds() * 1e9 / F64(access_count)
+  nanoseconds = (Clock.monotonic() - start).float_seconds() * 1e9 / F64(count)
   Console.print("{title.pad_end(36)}{nanoseconds.to_fixed(1)} ns  (checksum {checksum.hex(16)})")
 }
 
@@ -55,14 +83,14 @@ fn write(edit bank: Bank, address: u64, size: Int, value: u64) -> u64 {
   outcome.value +% u64(Int(outcome.has_events()))
 }
 
-fn time_large_layout() {
-  described = registers(100_000, 4096, plain_fields + guarded_fields)
+fn time_large_layout(title: Str, fields: [Field]) {
+  described = registers(100_000, 4096, fields)
   start = Clock.monotonic()
   var bank = Bank.new(Layout.new(described))
   compiled = Clock.monotonic()
   encoded = bytes.encode(bank.save())
   bank.restore(bytes.try_decode<Snapshot>(encoded) else panic("it should read back"))
-  Console.print("compile {described.size} registers: {compiled - start}")
+  Console.print("compile {described.size} {title}: {compiled - start}")
   Console.print("save and restore them, in {encoded.size} bytes: {Clock.monotonic() - compiled}")
 }
 
@@ -71,5 +99,9 @@ fn main() {
   time_accesses("write", 8, plain_fields, write)
   time_accesses("write, with a limit and a lock", 8, plain_fields + guarded_fields, write)
   time_accesses("write, to registers 1 GiB apart", 1 << 30, plain_fields, write)
-  time_large_layout()
+  time_accesses("read, with two aliases", 8, aliased_fields, read)
+  time_accesses("write, with two aliases", 8, aliased_fields, write)
+  time_accesses("write, with 63 limited aliases", 8, crowded_fields(), write, 200_000)
+  time_large_layout("registers", plain_fields + guarded_fields)
+  time_large_layout("registers with aliases", aliased_fields)
 }
