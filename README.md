@@ -54,11 +54,60 @@ in a field read as zero, and ignore writes.
 The last four are the ones that the host owns. A field can also have:
 - **`allowed`:** `:between(low, high)`, `:one_of([…])` or `:except([…])`, on a `:read_write` or
   `:write_once` field. A write of any other value is rejected whole.
-- **`locked_by`:** the path of a field that isn't hidden, in any register. While that isn't zero,
-  this field ignores writes. Use a `:write_one_to_set` key for a lock that the guest can't undo, and
-  a `:read_only` one for a lock that only the host controls.
+- **`locked_by`:** the path of a field that isn't hidden or an alias, in any register. While that
+  isn't zero, this field ignores writes. Use a `:write_one_to_set` key, with no alias that can clear
+  it, for a lock that the guest can't undo, and a `:read_only` one for a lock that only the host
+  controls.
 - **`trigger`:** `:on_read`, `:on_write`, `:on_access`, `:on_change`, or `:on_one` for each one
   that's written. A doorbell is a `:constant` with `:on_one`.
+
+## Aliases
+A field with `alias_of` has no value of its own. It shows and writes that of its *target*, a field
+in any register, so several addresses can share one value. Here's a small interrupt controller:
+
+```stet
+import vm/guestregs { Bank, Field, Layout, Register }
+
+fn register(name: Str, address: u64, field: Field) -> Register {
+  Register { name, address, size: 4, fields: [field] }
+}
+
+fn main() {
+  lines = Field { name: "bits", bit: 0, width: 16, access: :write_one_to_clear }
+  shown = Field { ..lines, access: :read_only, alias_of: "ack.bits" }
+  layout = Layout.new([
+    register("enable", 0x00, Field { ..lines, access: :write_one_to_set }),
+    register("disable", 0x04, Field { ..lines, alias_of: "enable.bits" }),
+    register("ack", 0x08, lines),
+    register("raw", 0x10, shown),
+    register("active", 0x14, Field { ..shown, masked_by: "enable.bits" }),
+  ])
+
+  pending = layout.field("ack.bits") else panic("it's described above")
+  active = layout.field("active.bits") else panic("it's described above")
+  var bank = Bank.new(layout)
+
+  bank.set(pending, 0b110)             // Devices raise lines 1 and 2.
+  _ = bank.write(0x00, 4, 0b111)       // The guest enables three lines,
+  _ = bank.write(0x04, 4, 0b100)       // and then disables line 2.
+  Console.print("{bank.get(active)}")  // 2, so the host interrupts the guest.
+
+  _ = bank.write(0x08, 4, 0b010)               // The guest acknowledges line 1.
+  Console.print("{bank.get(active)}")          // 0
+  Console.print("{bank.read(0x10, 4).value}")  // 4, since line 2 is still pending.
+}
+```
+
+- An alias has its own place, trigger and access, which is `:read_write`, `:write_one_to_set`,
+  `:write_one_to_clear` or `:read_only`. Its target's limit and lock apply to it.
+- A `:read_only` alias can also be `masked_by` a field, and then shows the bits that both have.
+- A read of an alias never clears its target. The host can `get` an alias, but not `set` it.
+- If one write reaches a value through several fields, stores come first, from the lowest position
+  up, then clears, then sets.
+- Only the fields that an access touches trigger events. So above, a write to `ack` has no event for
+  `active`, and the host has to `get` that again.
+
+NOTES.md has the rest of the rules.
 
 ## Calls
 | Call | What it does |
@@ -69,7 +118,7 @@ The last four are the ones that the host owns. A field can also have:
 | `outcome.value` | What the guest read, or for a write, what it would read there next. |
 | `outcome.has_events()`, `triggered(field)`, `event_bits(field)` | Test for events, without allocating. `bank.events(outcome)` lists them. |
 | `bank.get(field)`, `bank.set(field, value)`, `bank.reset()` | The host's side, which locks don't stop. |
-| `bank.save()` | Returns a `Snapshot`, which `bytes.encode` can write. It includes the hidden fields, and has no checksum. |
+| `bank.save()` | Returns a `Snapshot`, which `bytes.encode` can write. It includes the hidden fields, and has no checksum. The version before aliases can't decode it. |
 | `snapshot.mismatches(layout)` | Lists every reason why another host's layout can't take that state. |
 | `bank.restore(snapshot)` | Takes on all of the state, or fails with the mismatches and changes nothing. |
 
@@ -97,34 +146,54 @@ lock keys. More lists or keys than that take a slower path. So do a `:one_of` wh
 more apart, a value whose lowest six bits match one in an `:except`, and a write that uses up a
 write-once byte. `layout.field` takes up to about 80 ns for a register of 8 fields, so keep its ids.
 
+Only an access that touches an alias takes longer for it, since that visits the aliases and writable
+fields in its 8 bytes one at a time. With four of those, a read takes about 25 ns and a write about
+50 ns. The worst case is 63 one-bit aliases of a limited field, where a write takes about 5 µs.
+
 ## What's proved
 The claims on each call are in bank.stet and layout.stet, and the laws about several calls are in
 proved.stet. The numbers are those of the rules in NOTES.md.
 
 **For any descriptions that `Layout.new` accepts:**
 - The layout has just those fields, each at its register's address and with the bits, access, reset
-  value, limit and lock that were described.
+  value, limit, lock, target and mask that were described.
 - `layout.field` finds each by its path, and a read of its register shows it at its described bit,
   unless it's hidden.
-- No lock's key is missing or hidden.
+- No lock's key is missing, hidden or an alias.
 
-**For any guest access:**
-- It doesn't change a read-only, constant, hidden or reserved field (1).
+**For any guest access, whether or not it touches an alias (9):**
+- It doesn't change a read-only, constant, hidden or reserved field, though a read-only alias
+  follows its target (1).
 - Its value, its events and its rejection don't depend on any hidden field. Two banks of one layout
   that differ only in hidden fields answer alike, and still differ only there afterward (2).
 - A write is rejected if it has a one in a reserved field, offers a field a value that its `allowed`
   rules out, or would leave such a value there. A rejected access changes nothing (3).
 - Any other access that has 1 to 8 bytes in one word, and touches a register, is accepted. Each
-  field then holds what the table above says, and the value shows the fields that aren't hidden.
-- It changes no bit, uses up no write-once bit and triggers no event outside its own bytes (4).
+  field then holds what the table above says, or for a write to an alias, what the list below says.
+  The value shows the fields that aren't hidden.
+- It uses up no write-once bit and triggers no event outside its own bytes. It changes no bit there
+  either, except the bits of a target that match those it writes in an alias (4).
 - A write doesn't change a field whose key wasn't zero. A write-once bit that takes a write is used
   up, and then no access changes it or opens it again (5).
 - It doesn't panic, allocate or run forever (7).
 
+**For aliases:**
+- No target or mask is missing, hidden, reserved, an alias or of another width, and no alias that
+  can be written has a read-only, constant or write-once target.
+- In every state that a bank can be in, `get` of an alias gives its target's value, less any masked
+  bits, and a read shows the same (8). A read changes a target only in the target's own bytes, and
+  `set` of an alias is refused.
+- A write that touches an alias acts on each value through every field that it touches, by that
+  field's access: stores from the lowest position up, then clears, then sets. A locked target stays
+  as it was.
+- It's rejected if it offers a forbidden value to a read-write alias, or if its final result would
+  be one, even while the target is locked.
+
 **For a move,** which saves, encodes, decodes and restores, between any two layouts (6):
 - Either it's refused and changes nothing, or every address shows what it did before, counting an
-  unmapped one as zero. Each field that isn't reserved then keeps its name, access, key's path, value
-  and used write-once bits, and unless it's hidden, its position. Any other field is hidden or zero.
+  unmapped one as zero, and including what aliases show. Each field that isn't reserved then keeps
+  its name, access, value and used write-once bits, the paths of its key, target and mask, and
+  unless it's hidden, its position. Any other field is hidden or reads as zero.
 - It isn't refused if the two hosts have the same descriptions, in the same order.
 - For any snapshot, even a damaged one, `restore` succeeds exactly when `mismatches` is empty.
   Neither of those panics or runs forever, and nor does `save`.
@@ -141,7 +210,7 @@ The proofs don't cover how long an access takes, or what the host does with a hi
 
 A host under `must not panic` can prove its calls of `read`, `write`, `triggered` and `events`, and
 of `get` once it has tested `layout.has`, as test/host_must_not_panic.sh does. Its first
-`stet prove` then repeats some of the package's proofs, which takes about 40 s on four cores. Keep
+`stet prove` then repeats some of the package's proofs, which takes about 15 s on four cores. Keep
 `Layout.new` and moves out of that code. The first isn't proved not to panic, and a host's own proof
 doesn't pick up the package's proofs that `save` and `restore` don't.
 
@@ -154,7 +223,8 @@ still have different triggers, so `events` also panics on an event that it has n
 ## What's only tested
 - That `Layout.new` accepts every valid description, and refuses each bad one with the right flaw.
 - That an access which touches no register is rejected.
-- Which events an access triggers, and how `events` and `triggered` report them.
+- Which events an access triggers, with or without aliases, and how `events` and `triggered` report
+  them.
 - That a move isn't refused when the layouts differ only in the ways that NOTES.md allows, and which
   mismatches are listed when it is. That the list grows no faster than the snapshot and the layout.
 - That no hidden bit decides whether a write takes the slower path.
@@ -162,4 +232,5 @@ still have different triggers, so `events` also panics on an event that it has n
 
 Most of these are compared with a bit-by-bit model, on random layouts and on snapshots that are
 altered at random. The layouts have up to 85 words and 40 lock keys, so that words collide in the
-directory and share their records of used write-once bits.
+directory and share their records of used write-once bits. Those with aliases have up to 5 words,
+so that one write often reaches a value several times.
