@@ -38,7 +38,17 @@ internal fn Link.written(self, bits: u64, open: u64, data: u64) -> u64 {
 }
 
 // Moves the field's part of these bits to its target's position.
-internal fn Link.carry(self, bits: u64) -> u64 { @target.span.place(@field.span.extract(bits)) }
+internal fn Link.carry(self, bits: u64) -> u64 {
+  claim result & ~@target.span.mask == 0
+  claim if @target.span.is_run() and @field.span.largest() == @target.span.largest() {
+    @target.span.extract(result) == @field.span.extract(bits)
+  } by {
+    span.fits_in(@field.span, bits)
+    span.reads_back(@target.span, 0, @field.span.extract(bits))
+  }
+
+  @target.span.place(@field.span.extract(bits))
+}
 
 // What a write to these links would leave in one word, which now holds `bits`.
 internal fn preview(links: [Link], word: Size, bits: u64, open: u64, data: u64) -> u64 {
@@ -107,17 +117,6 @@ internal spec fn after_links(links: [Link], word: Int, bits: u64, open: u64, dat
 internal spec fn reach_of(links: [Link], word: Int, open: u64) -> u64 {
   last = links.last() else return 0
   reach_of(links[..links.size - 1], word, open) | all_if(last.target.word == word, last.reach(open))
-}
-
-// Each of a field's bits matches the same bit of its target.
-internal proof fn carries_in_place(link: Link, bits: u64) {
-  require link.field.span.is_run(), link.target.span.is_run()
-  require link.field.span.largest() == link.target.span.largest()
-
-  claim link.target.span.extract(link.carry(bits)) == link.field.span.extract(bits)
-
-  span.fits_in(link.field.span, bits)
-  span.reads_back(link.target.span, 0, link.field.span.extract(bits))
 }
 
 internal proof fn stays_in_reach(links: [Link], word: Int, bits: u64, open: u64, data: u64) {
