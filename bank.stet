@@ -104,7 +104,6 @@ pub inline fn Bank.read(edit self, address: u64, size: Int) -> Outcome fails Fau
   outcome = if is_direct { @read_own_bits(index, bytes) } else { @read_with_aliases(index, bytes) }
 
   proof if is_direct { adds_no_aliases(old self, self, index, bytes) }
-  prove outcome == @read_outcome(old self, index, bytes)
   proof reads_as_described(old self, self, address, size, index, bytes)
   outcome
 }
@@ -204,10 +203,6 @@ pub inline fn Bank.write(edit self, address: u64, size: Int, value: u64) -> Outc
   proof write_keeps_values(word, before, bytes.mask, bytes.place(value), locked)
   proof write_spends_whole_bytes(word, before.spent, bytes.mask, locked)
   store_cell(edit @state, @layout.words(), index, effect.cell)
-  prove every other in 0..@layout.words().size {
-    cell_in(@state, @layout.words(), other).bits == @state[other]
-      and cell_in(old @state, @layout.words(), other).bits == (old @state)[other]
-  }
 
   proof keeps_spent(old self, self, index, effect.cell)
   proof keeps_locked(old self, self, address, size, value, index, effect.cell)

@@ -262,8 +262,6 @@ proof fn keeps_locks(a: Tables, b: Tables, index: Size, locks: Locks) {
     if slot.alias is some(alias) { prove a.find(alias.target) == b.find(alias.target) }
     prove a.key_of(slot) == b.key_of(slot)
     if a.key_of(slot) is some(path) { prove a.find(path) == b.find(path) }
-
-    unfold a.locks_as_described(slot, locks)
   }
 }
 
@@ -324,7 +322,6 @@ internal proof fn finds_described(
   slots = layout.words()[placed.word].slots
   slot = slots[placed.first_slot + at]
   prove is_slot_for(slot, register, field)
-  unfold is_slot_for(slot, register, field)
   cuts_at_dot(path, register.name, field.name)
   prove slots[placed.first_slot..placed.end_slot].find_where(other => other.name == field.name)
     == at

@@ -287,7 +287,6 @@ fn Tables.compile_locks(self) -> List<Locks> fails InvalidLayout {
 
   var locks = List.filled_by(@words.size, index => Locks.new(index))
   for done, register in @registers {
-    invariant locks.size == @words.size
     invariant every index, word in @words { @stay_inside(word, locks[index]) }
     invariant if is_filed {
       every index, word in @words {
@@ -306,7 +305,6 @@ fn Tables.compile_locks(self) -> List<Locks> fails InvalidLayout {
     edit own = locks[register.word]
     spec before = own
     for next in register.first_slot..register.end_slot {
-      invariant @stay_inside(word, own)
       invariant every at, slot in word.slots {
         if never_locks(slot, before) {
           if register.first_slot <= at < next {

@@ -43,7 +43,6 @@ internal fn Link.carry(self, bits: u64) -> u64 {
   claim if @target.span.is_run() and @field.span.largest() == @target.span.largest() {
     @target.span.extract(result) == @field.span.extract(bits)
   } by {
-    span.fits_in(@field.span, bits)
     span.reads_back(@target.span, 0, @field.span.extract(bits))
   }
 
@@ -55,9 +54,7 @@ internal fn preview(links: [Link], word: Size, bits: u64, open: u64, data: u64) 
   claim result == after_links(links, word, bits, open, data)
 
   var after = bits
-  for done, link in links {
-    invariant after == after_links(links[..done], word, bits, open, data)
-
+  for link in links {
     if link.target.word == word { after = link.written(after, open, data) }
   }
 

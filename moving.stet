@@ -133,7 +133,6 @@ proof fn shows_no_more(a: Bank, b: Bank, address: u64) {
   if a.layout.find_word(address) is some(index) {
     word = a.layout.words()[index]
     extra = a.visible_at(address) & ~b.visible_at(address)
-    layout.shows_only_aliases(a.layout, index, a.state)
     prove a.visible_at(address) == a.visible_in(index)
     one_has_a_bit(word.slots, extra)
     prove every at, slot in word.slots { extra & slot.span.mask == 0 } by {
@@ -188,6 +187,8 @@ proof fn aliases_agree(a: Bank, word: Size, at: Size, b: Bank, twin_word: Size, 
 
   layout.names_sources(a.layout, word, at)
   layout.names_sources(b.layout, twin_word, twin_at)
+
+  // The target and the mask each have the same value in both banks, or are zero in both.
   if slot.alias is some(alias) {
     keeps_value(a, b, alias.target)
     keeps_value(b, a, alias.target)
@@ -206,7 +207,6 @@ proof fn keeps_value(a: Bank, b: Bank, path: Str) {
 
   id = a.layout.find(path) else never
   register = a.layout.register_at(path)
-  unfold held(a.layout, a.state, id.word, id.slot)
   prove held(a.layout, a.state, register.word, id.slot).value == value
   prove every twin in b.layout.registers() {
     every at in twin.first_slot..twin.end_slot {
@@ -217,7 +217,6 @@ proof fn keeps_value(a: Bank, b: Bank, path: Str) {
     }
   } by {
     layout.finds_named(b.layout, path, twin, at)
-    unfold held(b.layout, b.state, twin.word, at)
   }
 
   prove value == 0 or b.has_twin_of(a, register, id.slot)

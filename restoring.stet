@@ -361,7 +361,6 @@ proof fn is_restored(findings: Findings, snapshot: Snapshot, layout: Layout) {
       }
     }
   } by {
-    unfold findings.has_left(layout, index, at)
     shows_new_bits(findings, layout, index, at)
   }
 }
