@@ -306,10 +306,15 @@ fn Findings.add_new_bits(edit self, layout: Layout) {
     new_bits = shown & ~@seen_bits[register.word]
     prove new_bits == @new_bits(layout, register.word)
     if new_bits == 0 { continue }
+    spec was_empty = unsaved.is_empty()
     for slot in layout.slots_of(register) {
       if slot.span.mask & new_bits != 0 {
         unsaved.push((register.word, path_of(register.name, slot.name)))
       }
+    }
+
+    prove if @has_size_for(layout) {
+      unsaved.is_empty() == (was_empty and not @lacks_bits_of(register, layout))
     }
   }
 
