@@ -1,9 +1,14 @@
 # Notes
 
 ## Open questions about the spec
-- **Does the version before aliases have to read what this one saves?** The ticket only asks for the
-  other direction. Each saved field now says whether it's an alias, so that version can't decode a
-  new snapshot, even of a layout without aliases. A guest can't move back to a host that runs it.
+- **Should a guest be able to move back past an optional field that reads as anything but zero?**
+  The ticket leaves out every optional field that holds its reset value. But a snapshot can't say
+  what it left out, so the guest would then read zero there on an earlier host, and a host with the
+  very same layout would refuse the move. Rule 6 comes first, so such a field is saved, and a layout
+  that lacks it refuses the move. That covers a reset value other than zero, unless the field is
+  hidden, and an alias that shows a one.
+- **Or past an optional write-once field that it has written with the reset value?** Leaving that
+  out would let the guest write it again, against rules 5 and 6. So it's saved too.
 
 ## Rules that must always hold
 1. No guest write changes a bit that the host owns.
@@ -19,6 +24,9 @@
    masked bits.
 9. No alias lets a guest change a host-owned, locked or write-once bit, store a forbidden value,
    learn a hidden bit or crash the host.
+10. An optional field that doesn't hold its reset value is always saved.
+11. A layout with no optional field saves the same bytes as it did before there were any, and keeps
+    its answers and its speed.
 
 ## Other rules
 - An access needn't be aligned, and may cover several registers and the gaps between them. It's
@@ -48,6 +56,7 @@
 - Reset values, triggers, limits and reserved bits may differ between hosts. So after a move, a
   write may be rejected that wasn't before.
 - A field that wasn't saved starts at its reset value, which has to be zero unless it's hidden.
+- The version before aliases needn't read what later versions save.
 - A snapshot has no checksum, so the host's transport has to protect it.
 - A snapshot is refused if it has used up only some of a write-once field's bits in one byte.
 
@@ -71,3 +80,13 @@
 - A saved alias has to keep its target and mask, and a saved field can't become an alias or stop
   being one. An alias that wasn't saved has to read zero after the move. Reserved fields aren't
   saved, so one may become an alias on those terms.
+
+### Optional fields
+- Any field can be marked optional. The mark isn't saved, and affects no access, event, id or
+  restore.
+- Saving leaves out an optional field that's *unused* at that moment: it holds its reset value, it's
+  hidden or reads as zero, and it has no used-up write-once bit. Its register is still saved.
+- An optional alias is unused while it shows zero, whatever its target holds and however that's
+  marked.
+- A field that was left out is like any that wasn't saved, so nothing checks its place, access, lock
+  or target on the other host. A hidden one takes that host's reset value, even if it's another.
