@@ -64,6 +64,10 @@ pub data Field {
 
   // For a read_only alias, the path of another field. It then shows only the bits that both have.
   masked_by: Text? = none,
+
+  // Saving leaves it out while it's unused, so that the guest can move to a layout that lacks it.
+  // It's unused if it holds its reset value, shows the guest no ones and has no used-up bits.
+  is_optional: Bool = false,
 }
 
 // The paths of the fields that an alias gets its value from.

@@ -9,6 +9,7 @@ pub type Slot {
   pub readonly name: Text,
   pub readonly span: Span,
   pub readonly access: Access,
+  pub readonly is_optional: Bool,
   pub readonly reset: u64,
   pub readonly locked_by: Text?,
   pub readonly limit: Box<ValueSet>?,
@@ -30,8 +31,8 @@ pub fn Slot.new(field: Field, span: Span) -> Slot? {
   limit = if field.allowed is :any { none } else { some(Box.of(ValueSet.new(field.allowed))) }
   alias = field.alias_of.map(target => Box.of(Alias { target, mask: field.masked_by }))
   if not can_hold(field.access, span, limit, alias, field.reset) { return none }
-  Field { name, access, reset, locked_by, .. } = field
-  Slot { name, span, access, reset, locked_by, limit, alias }
+  Field { name, access, is_optional, reset, locked_by, .. } = field
+  Slot { name, span, access, is_optional, reset, locked_by, limit, alias }
 }
 
 pub fn Slot.can_hold(self, value: u64) -> Bool {
