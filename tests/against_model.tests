@@ -6,6 +6,7 @@ import ./model { Model, Reply, number_of }
 import ./model_snapshot { plain_mismatches, plain_restore, plain_save }
 import ./samples { alter_snapshot, few_words, sample_bits, sample_bytes, sample_registers }
 import ./samples { sample_aliased_registers, sample_large_registers, words_of }
+import ./samples { sample_earlier_registers, sample_optional_registers }
 
 type Answer = accepted(Reply) | rejected(Fault)
 
@@ -72,6 +73,12 @@ test "a bank agrees with the plain model, on a layout with aliases" (seed: u64) 
   compare_steps(edit rng, registers, words_of(registers))
 }
 
+test "a bank agrees with the plain model, on a layout with optional fields" (seed: u64) {
+  var rng = random.new(seed)
+  registers = sample_optional_registers(edit rng)
+  compare_steps(edit rng, registers, few_words)
+}
+
 fn compare_steps(edit rng: Rng, registers: [Register], words: [u64]) {
   var bank = Bank.new(Layout.new(registers)), model = Model.new(registers)
   for _ in 0..100 {
@@ -128,6 +135,12 @@ test "saving, checking and restoring agree with the plain model, with aliases" (
   compare_snapshots(edit rng, registers, words_of(registers))
 }
 
+test "saving, checking and restoring agree with the plain model, with optional fields" (seed: u64) {
+  var rng = random.new(seed)
+  registers = sample_optional_registers(edit rng)
+  compare_snapshots(edit rng, registers, few_words)
+}
+
 fn compare_snapshots(edit rng: Rng, registers: [Register], words: [u64]) {
   var bank = Bank.new(Layout.new(registers)), model = Model.new(registers)
   for _ in 0..max(20, words.size) { compare_guest_access(edit rng, edit bank, edit model, words) }
@@ -151,6 +164,34 @@ fn compare_snapshots(edit rng: Rng, registers: [Register], words: [u64]) {
     expect target.save() == plain_save(target_model)
   }
 }
+
+// The model carries on as it was, so a value or a used-up bit that was lost on the way would show.
+test "a guest that moves to an earlier layout and back doesn't notice" (seed: u64) {
+  var rng = random.new(seed)
+  registers = sample_optional_registers(edit rng)
+  var bank = Bank.new(Layout.new(registers)), model = Model.new(registers)
+  for _ in 0..10 {
+    earlier = sample_earlier_registers(edit rng, registers)
+    var back = Bank.new(Layout.new(earlier))
+    mismatches = plain_mismatches(plain_save(model), Model.new(earlier))
+    expect bank.save().mismatches(back.layout) == mismatches
+    if mismatches.is_empty() {
+      back.restore(bank.save())
+      for word in words_of(registers) { expect peek(back, word) == peek(bank, word) }
+      bank.restore(back.save())
+    }
+
+    compare_host_change(edit rng, edit bank, edit model)
+    for _ in 0..3 {
+      compare_guest_access(edit rng, edit bank, edit model, few_words)
+    }
+
+    expect bank.save() == plain_save(model)
+  }
+}
+
+// Reads a copy, so that nothing is cleared.
+fn peek(take bank: Bank, word: u64) -> u64 { bank.read(word, 8).value }
 
 test "a guest can't tell two banks apart by their hidden fields" (seed: u64) {
   var rng = random.new(seed)

@@ -17,10 +17,24 @@ fn saved_field(item: ModelField) -> SavedField {
   }
 }
 
+fn is_saved(model: Model, index: Int) -> Bool {
+  ModelField { field, spent, .. } = model.fields[index]
+  if field.access is :reserved { return false }
+  if not field.is_optional { return true }
+  bits = model.value_of(index)
+  would_be_missed = not spent.is_empty() or (field.access is not :hidden and bits.has(true))
+  number_of(bits) != field.reset or would_be_missed
+}
+
 pub fn plain_save(model: Model) -> Snapshot {
   registers = model.registers.map(register => {
-    items = model.fields.filter(item => item.register.name == register.name)
-    fields = items.filter(item => item.field.access is not :reserved).map(item => saved_field(item))
+    var fields = List<SavedField>()
+    for index, item in model.fields {
+      if item.register.name == register.name and is_saved(model, index) {
+        fields.push(saved_field(item))
+      }
+    }
+
     SavedRegister { name: register.name, address: register.address, size: register.size, fields }
   })
 

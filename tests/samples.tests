@@ -130,6 +130,42 @@ fn add_aliases(edit rng: Rng, edit registers: [Register]) {
   }
 }
 
+// A layout with or without aliases, in which about half of the fields are optional.
+pub fn sample_optional_registers(edit rng: Rng) -> List<Register> {
+  var registers = if rng.chance(0.5) {
+    sample_registers(edit rng)
+  } else {
+    sample_aliased_registers(edit rng)
+  }
+
+  for edit register in registers {
+    for edit field in register.fields { field.is_optional = rng.chance(0.5) }
+  }
+
+  registers
+}
+
+// The same layout, less a few of the optional fields that no other field names.
+pub fn sample_earlier_registers(edit rng: Rng, registers: [Register]) -> List<Register> {
+  var named = Set<Text?>()
+  for register in registers {
+    for field in register.fields {
+      named.extend([field.locked_by, field.alias_of, field.masked_by])
+    }
+  }
+
+  var earlier = copy registers
+  for edit register in earlier {
+    fields = register.fields.filter(field => {
+      not field.is_optional or named.has("{register.name}.{field.name}") or rng.chance(0.9)
+    })
+
+    register.fields = fields
+  }
+
+  earlier
+}
+
 // The address of each word that has a register.
 pub fn words_of(registers: [Register]) -> List<u64> {
   Set.of(registers.map(register => register.address / 8 * 8)).keys()
