@@ -45,6 +45,10 @@ fn crowded_fields() -> List<Field> {
   })
 }
 
+fn all_optional(fields: [Field]) -> List<Field> {
+  fields.map(field => Field { ..field, is_optional: true })
+}
+
 fn registers(count: Int, stride: u64, fields: [Field]) -> List<Register> {
   List.filled_by(count, i => Register { name: "r{i}", address: u64(i) * stride, size: 8, fields })
 }
@@ -104,4 +108,6 @@ fn main() {
   time_accesses("write, with 63 limited aliases", 8, crowded_fields(), write, 200_000)
   time_large_layout("registers", plain_fields + guarded_fields)
   time_large_layout("registers with aliases", aliased_fields)
+  time_large_layout("registers of optional fields", all_optional(plain_fields + guarded_fields))
+  time_large_layout("registers of 63 optional aliases", all_optional(crowded_fields()))
 }
