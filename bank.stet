@@ -7,7 +7,7 @@ import ./links { after_links, reach_of }
 import ./masks { all_if }
 import ./slot { Slot, one_has_a_bit, visible_bits_of }
 import ./snapshot { Incompatible, SavedRegister, Snapshot }
-import ./snapshot { Held, all_suit, held, keeps_other_fields, starts_at_reset }
+import ./snapshot { Held, all_suit, held, keeps_other_fields, needs_saving, starts_at_reset }
 import ./span {
   Shift, Span, fits_in, is_whole_bytes, puts_back, reads_back, replaces_only, splits_alike,
 }
@@ -353,10 +353,13 @@ pub fn Bank.set(edit self, field: FieldId, value: u64) fails InvalidValue {
 
 pub fn Bank.save(self) -> Snapshot {
   claim @is_saved_as(result)
+  claim @has_changes_in(result)
   claim never panics
   claim terminates
 
-  snapshot.capture(@layout, @state)
+  saved = snapshot.capture(@layout, @state)
+  proof saves_changes(self, saved)
+  saved
 }
 
 // Takes on a state that any host saved. If this layout can't take all of it, nothing changes.

@@ -2,11 +2,12 @@
 // in proved.stet.
 part of bank
 
-// Whether each of the other bank's fields that isn't reserved has a twin here.
+// Whether each of the other bank's fields has a twin here, unless it's reserved, or optional and
+// unused.
 internal spec fn Bank.has_fields_of(self, other: Bank) -> Bool {
   every register in other.layout.registers() {
     every at in register.first_slot..register.end_slot {
-      if other.layout.slot_at(register.word, at) is some(slot) and slot.access is not :reserved {
+      if needs_saving(other.layout, other.state, register.word, at) {
         @has_twin_of(other, register, at)
       }
     }
@@ -57,6 +58,24 @@ internal spec fn Bank.is_saved_as(self, saved: Snapshot) -> Bool {
   saved.is_saved_from(@layout, @state)
 }
 
+// Whether a snapshot has the value of each field that doesn't hold its reset value, however it's
+// marked.
+internal spec fn Bank.has_changes_in(self, saved: Snapshot) -> Bool {
+  saved.registers.size == @layout.registers().size
+    and every index, register in @layout.registers() {
+      every at in register.first_slot..register.end_slot {
+        @has_change_in(saved.registers[index], register, at)
+      }
+    }
+}
+
+spec fn Bank.has_change_in(self, saved: SavedRegister, register: Placed, at: Int) -> Bool {
+  value = held(@layout, @state, register.word, at).value
+  @layout.slot_at(register.word, at) is some(slot)
+    and (value == slot.reset
+      or any field in saved.fields { field.name == slot.name and field.value == value })
+}
+
 internal spec fn Bank.has_restored(self, saved: Snapshot) -> Bool {
   saved.is_restored_in(@layout, @state)
 }
@@ -73,13 +92,40 @@ internal proof fn moves_intact(source: Bank, saved: Snapshot, target: Bank) {
   keeps_fields(source, saved, target)
   adds_no_fields(source, saved, target)
   prove every register in source.layout.registers() {
+    every at in register.first_slot..register.end_slot { source.saves_or_spares(register.word, at) }
+  } by {
+    leaves_out_unused(source, register.word, at)
+  }
+
+  prove source.adds_nothing_to(target)
+}
+
+spec fn Bank.saves_or_spares(self, word: Int, at: Int) -> Bool {
+  needs_saving(@layout, @state, word, at) or snapshot.is_unused_in(@layout, @state, word, at)
+}
+
+// A reserved field is always unused.
+proof fn leaves_out_unused(bank: Bank, index: Size, at: Size) {
+  require index < bank.layout.words().size, at < bank.layout.words()[index].slots.size
+
+  claim bank.saves_or_spares(index, at)
+
+  unfold needs_saving(bank.layout, bank.state, index, at)
+  holds_admitted(bank, index, at)
+}
+
+internal proof fn saves_changes(bank: Bank, saved: Snapshot) {
+  require bank.is_saved_as(saved)
+
+  claim bank.has_changes_in(saved)
+
+  prove every index, register in bank.layout.registers() {
     every at in register.first_slot..register.end_slot {
-      if source.layout.slot_at(register.word, at) is some(slot) and slot.access is :reserved {
-        held(source.layout, source.state, register.word, at) == Held { value: 0, spent: 0 }
-      }
+      bank.has_change_in(saved.registers[index], register, at)
     }
   } by {
-    holds_admitted(source, register.word, at)
+    prove saved.registers[index].is_saved_from(bank.layout, bank.state, register)
+    leaves_out_unused(bank, register.word, at)
   }
 }
 
@@ -110,7 +156,7 @@ proof fn keeps_fields(source: Bank, saved: Snapshot, target: Bank) {
 
   claim every index, register in source.layout.registers() {
     every at in register.first_slot..register.end_slot {
-      if source.layout.slot_at(register.word, at) is some(slot) and slot.access is not :reserved {
+      if needs_saving(source.layout, source.state, register.word, at) {
         target.has_twin_of(source, register, at)
       }
     }
@@ -290,18 +336,176 @@ internal proof fn fits_its_like(
   prove every index, register in target.registers() {
     every at in register.first_slot..register.end_slot {
       target.slot_at(register.word, at) is some(slot)
-        and (slot.needs_no_saving() or saved.names(register, slot))
+        and (saved.leaves_blank(target, slot) or saved.names(register, slot))
     }
   } by {
-    register_fits(
-      source,
-      saved.registers[index],
-      source.layout.registers()[index],
-      target,
-      register,
-      registers[index],
-    )
+    names_or_leaves_blank(source, saved, target, registers, index, at - register.first_slot)
   }
+}
+
+// Whether another layout's state has the same values and spent bits, with the fields in the same
+// order.
+internal spec fn Bank.is_copied_in(self, layout: Layout, state: [u64]) -> Bool {
+  layout.registers().size == @layout.registers().size and every index, from in @layout.registers() {
+    every nth in 0..from.end_slot - from.first_slot { @has_copy_in(layout, state, index, nth) }
+  }
+}
+
+spec fn Bank.has_copy_in(self, layout: Layout, state: [u64], index: Int, nth: Int) -> Bool {
+  opaque
+
+  @layout.registers().get(index) is some(from)
+    and layout.registers().get(index) is some(to)
+    and held(layout, state, to.word, to.first_slot + nth)
+      == held(@layout, @state, from.word, from.first_slot + nth)
+}
+
+internal spec fn Bank.is_copy_of(self, other: Bank) -> Bool { other.is_copied_in(@layout, @state) }
+
+internal proof fn moves_to_its_like(
+  source: Bank,
+  saved: Snapshot,
+  target: Bank,
+  registers: [Register],
+) {
+  require source.is_saved_as(saved), target.has_restored(saved)
+  require source.layout.is_compiled_from(registers), target.layout.is_compiled_from(registers)
+
+  claim target.is_copy_of(source)
+
+  loads_copy(source, saved, target.layout, target.state, registers)
+}
+
+// A field that's left out holds its reset value, and so gets it back from the same descriptions.
+proof fn loads_copy(
+  source: Bank,
+  saved: Snapshot,
+  target: Layout,
+  state: [u64],
+  registers: [Register],
+) {
+  require source.is_saved_as(saved), saved.is_loaded_in(target, state)
+  require source.layout.is_compiled_from(registers), target.is_compiled_from(registers)
+
+  claim source.is_copied_in(target, state)
+
+  prove every index, from in source.layout.registers() {
+    every nth in 0..from.end_slot - from.first_slot {
+      source.has_copy_in(target, state, index, nth)
+    }
+  } by {
+    loads_one(source, saved, target, state, registers, index, nth)
+  }
+}
+
+proof fn loads_one(
+  source: Bank,
+  saved: Snapshot,
+  target: Layout,
+  state: [u64],
+  registers: [Register],
+  index: Size,
+  nth: Size,
+) {
+  require source.is_saved_as(saved), saved.is_loaded_in(target, state)
+  require source.layout.is_compiled_from(registers), target.is_compiled_from(registers)
+  require index < registers.size, nth < registers[index].fields.size
+
+  claim source.has_copy_in(target, state, index, nth)
+
+  from = source.layout.registers()[index]
+  to = target.registers()[index]
+  at = from.first_slot + nth
+  twin_at = to.first_slot + nth
+  own = source.layout.words()[from.word].slots[at]
+  compile_alike(
+    own,
+    target.words()[to.word].slots[twin_at],
+    registers[index],
+    registers[index].fields[nth],
+  )
+  prove saved.registers[index].is_saved_from(source.layout, source.state, from)
+  leaves_out_unused(source, from.word, at)
+  is_loaded = snapshot.has_source(saved.registers, target, state, to.word, twin_at)
+  prove is_loaded
+    == any field in saved.registers[index].fields { field.is_in(target, state, to, twin_at) }
+  prove if needs_saving(source.layout, source.state, from.word, at) { is_loaded }
+  prove every field in saved.registers[index].fields {
+    if field.name == own.name { field.is_saved_from(source.layout, source.state, from, at) }
+  }
+
+  unfold source.has_copy_in(target, state, index, nth)
+}
+
+proof fn names_or_leaves_blank(
+  source: Bank,
+  saved: Snapshot,
+  target: Layout,
+  registers: [Register],
+  index: Size,
+  nth: Size,
+) {
+  require source.is_saved_as(saved)
+  require source.layout.is_compiled_from(registers), target.is_compiled_from(registers)
+  require index < registers.size, nth < registers[index].fields.size
+
+  spec to = target.registers()[index]
+  spec slot = target.words()[to.word].slots[to.first_slot + nth]
+
+  claim saved.leaves_blank(target, slot) or saved.names(to, slot)
+
+  from = source.layout.registers()[index]
+  at = from.first_slot + nth
+  own = source.layout.words()[from.word].slots[at]
+  compile_alike(own, slot, registers[index], registers[index].fields[nth])
+  prove saved.registers[index].is_saved_from(source.layout, source.state, from)
+  leaves_out_unused(source, from.word, at)
+  layout.names_sources(source.layout, from.word, at)
+  prove every state: List<u64> {
+    if saved.is_loaded_in(target, state) {
+      target.alias_value(slot, state) == source.layout.alias_value(own, source.state)
+    }
+  } by {
+    loads_copy(source, saved, target, state, registers)
+    if own.alias is some(alias) {
+      copies_value(source, target, state, registers, alias.target)
+      copies_value(source, target, state, registers, alias.mask else alias.target)
+    }
+  }
+
+  unfold saved.leaves_blank(target, slot)
+}
+
+proof fn copies_value(
+  source: Bank,
+  target: Layout,
+  state: [u64],
+  registers: [Register],
+  path: Str,
+) {
+  require source.is_copied_in(target, state), source.layout.has_source_at(path)
+  require state.size == target.reset_state().size
+  require source.layout.is_compiled_from(registers), target.is_compiled_from(registers)
+
+  claim target.value_at(path, state) == source.layout.value_at(path, source.state)
+
+  id = source.layout.find(path) else never
+  from = source.layout.register_at(path)
+  index = source.layout.registers().find(from) else never
+  to = target.registers()[index]
+  nth = id.slot - from.first_slot
+  at = to.first_slot + nth
+  compile_alike(
+    source.layout.words()[from.word].slots[id.slot],
+    target.words()[to.word].slots[at],
+    registers[index],
+    registers[index].fields[nth],
+  )
+  layout.finds_named(target, path, to, at)
+  prove source.has_copy_in(target, state, index, nth)
+  unfold source.has_copy_in(target, state, index, nth)
+  unfold held(source.layout, source.state, from.word, id.slot)
+  unfold held(target, state, to.word, at)
 }
 
 proof fn register_fits(
@@ -317,18 +521,10 @@ proof fn register_fits(
   require to.is_compiled_from(register, target.words()[to.word].slots)
   require saved.is_saved_from(source.layout, source.state, from)
 
-  spec slots = target.words()[to.word].slots
-  spec offset = to.first_slot - from.first_slot
-
   claim all_suit(saved.fields, to, target)
-  claim every at in to.first_slot..to.end_slot {
-    slots[at].needs_no_saving() or any field in saved.fields { field.name == slots[at].name }
-  } by {
-    own = source.layout.words()[from.word].slots[at - offset]
-    compile_alike(own, slots[at], register, register.fields[at - to.first_slot])
-    prove source.layout.slot_at(from.word, at - offset) == own
-  }
 
+  slots = target.words()[to.word].slots
+  offset = to.first_slot - from.first_slot
   prove every field in saved.fields {
     every at in from.first_slot..from.end_slot {
       if field.is_saved_from(source.layout, source.state, from, at) {

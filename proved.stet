@@ -3,8 +3,8 @@
 import bytes
 import ./bank { Bank, Fault, Outcome }
 import ./bank {
-  accepts_alike, fits_its_like, follows_paths, moves_intact, reads_alike, reads_in_place,
-  writes_alike, writes_in_place,
+  accepts_alike, fits_its_like, follows_paths, moves_intact, moves_to_its_like, reads_alike,
+  reads_in_place, writes_alike, writes_in_place,
 }
 import ./description { Register, path_of }
 import ./layout { finds_described }
@@ -61,11 +61,12 @@ pub fn move(source: Bank, edit target: Bank) {
 
   claim if fails { identical(target, old target) }
 
-  // It's never refused if the two hosts have the same descriptions.
+  // If the two hosts have the same descriptions, it's never refused, and even the fields that were
+  // left out keep their state.
   claim every registers: List<Register> {
     if source.layout.is_compiled_from(registers)
         and (old target).layout.is_compiled_from(registers) {
-      succeeds
+      succeeds and target.is_copy_of(source)
     }
   }
 
@@ -81,6 +82,13 @@ pub fn move(source: Bank, edit target: Bank) {
   received = bytes.try_decode<Snapshot>(bytes.encode(saved)) else fail Lost.unreadable_snapshot
   target.restore(received)
   proof moves_intact(source, saved, target)
+  prove every registers: List<Register> {
+    if source.layout.is_compiled_from(registers) and target.layout.is_compiled_from(registers) {
+      target.is_copy_of(source)
+    }
+  } by {
+    moves_to_its_like(source, saved, target, registers)
+  }
 }
 
 // A described field is found by its path. A read of its register shows it where it was described,

@@ -60,6 +60,7 @@ inline fn can_hold(
 pub spec fn Slot.is_compiled_from(self, field: Field) -> Bool {
   @name == field.name
     and @access == field.access
+    and @is_optional == field.is_optional
     and @reset == field.reset
     and @locked_by == field.locked_by
     and @alias?.target == field.alias_of
@@ -95,8 +96,6 @@ pub spec fn Slot.is_twin_of(self, other: Slot) -> Bool {
 }
 
 pub spec fn Slot.starts_blank(self) -> Bool { @is_hidden() or @reset == 0 }
-
-pub spec fn Slot.needs_no_saving(self) -> Bool { @starts_blank() and @alias is none }
 
 // Whether a write has a forbidden value for this field. Bytes that it doesn't touch count as they
 // are in `bits`.
