@@ -102,12 +102,9 @@ proof fn lacks_nothing(findings: Findings, snapshot: Snapshot, layout: Layout) {
     }
   } by {
     slot = layout.words()[register.word].slots[at]
-    prove snapshot.leaves_blank(layout, slot) or snapshot.names(register, slot) by {
-      unfold snapshot.fits(layout)
-    }
+    prove snapshot.leaves_blank(layout, slot) or snapshot.names(register, slot)
 
     if snapshot.names(register, slot) { sees_named(findings, snapshot, layout, register, at) }
-    unfold snapshot.leaves_blank(layout, slot)
     is_seen_or_left(findings, layout, register.word, at)
     shows_new_bits(findings, layout, register.word, at)
   }

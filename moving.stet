@@ -92,7 +92,9 @@ internal proof fn moves_intact(source: Bank, saved: Snapshot, target: Bank) {
   keeps_fields(source, saved, target)
   adds_no_fields(source, saved, target)
   prove every register in source.layout.registers() {
-    every at in register.first_slot..register.end_slot { source.saves_or_spares(register.word, at) }
+    every at in register.first_slot..register.end_slot {
+      source.is_saved_or_unused(register.word, at)
+    }
   } by {
     leaves_out_unused(source, register.word, at)
   }
@@ -100,17 +102,16 @@ internal proof fn moves_intact(source: Bank, saved: Snapshot, target: Bank) {
   prove source.adds_nothing_to(target)
 }
 
-spec fn Bank.saves_or_spares(self, word: Int, at: Int) -> Bool {
+spec fn Bank.is_saved_or_unused(self, word: Int, at: Int) -> Bool {
   needs_saving(@layout, @state, word, at) or snapshot.is_unused_in(@layout, @state, word, at)
 }
 
-// A reserved field is always unused.
+// Whatever isn't saved is unused, as a reserved field always is.
 proof fn leaves_out_unused(bank: Bank, index: Size, at: Size) {
   require index < bank.layout.words().size, at < bank.layout.words()[index].slots.size
 
-  claim bank.saves_or_spares(index, at)
+  claim bank.is_saved_or_unused(index, at)
 
-  unfold needs_saving(bank.layout, bank.state, index, at)
   holds_admitted(bank, index, at)
 }
 
@@ -433,8 +434,6 @@ proof fn loads_one(
   prove every field in saved.registers[index].fields {
     if field.name == own.name { field.is_saved_from(source.layout, source.state, from, at) }
   }
-
-  unfold source.has_copy_in(target, state, index, nth)
 }
 
 proof fn names_or_leaves_blank(
@@ -468,12 +467,11 @@ proof fn names_or_leaves_blank(
   } by {
     loads_copy(source, saved, target, state, registers)
     if own.alias is some(alias) {
+      // An alias shows the same, since its target and its mask each have the same value.
       copies_value(source, target, state, registers, alias.target)
       copies_value(source, target, state, registers, alias.mask else alias.target)
     }
   }
-
-  unfold saved.leaves_blank(target, slot)
 }
 
 proof fn copies_value(
@@ -504,7 +502,6 @@ proof fn copies_value(
   layout.finds_named(target, path, to, at)
   prove source.has_copy_in(target, state, index, nth)
   unfold source.has_copy_in(target, state, index, nth)
-  unfold held(source.layout, source.state, from.word, id.slot)
   unfold held(target, state, to.word, at)
 }
 

@@ -82,6 +82,8 @@ pub fn move(source: Bank, edit target: Bank) {
   received = bytes.try_decode<Snapshot>(bytes.encode(saved)) else fail Lost.unreadable_snapshot
   target.restore(received)
   proof moves_intact(source, saved, target)
+
+  // The same descriptions give each field that was left out the reset value that it had.
   prove every registers: List<Register> {
     if source.layout.is_compiled_from(registers) and target.layout.is_compiled_from(registers) {
       target.is_copy_of(source)
