@@ -107,6 +107,31 @@ fn main() {
 - Only the fields that an access touches trigger events. So above, a write to `ack` has no event for
   `active`, and the host has to `get` that again.
 
+## Adding a field so that guests can still move back
+A layout refuses a snapshot that has a field which it lacks. So when a release adds a field, mark it
+as optional:
+
+```stet
+Field { name: "burst", bit: 8, width: 4, access: :read_write, is_optional: true }
+```
+
+`save` leaves out an optional field while it holds its reset value, even if it was changed and then
+put back. So a guest that isn't using the field can move to the earlier layout, on any host that
+runs a version of this package with aliases. A guest that is using it is refused there.
+
+- **Give it the reset value zero,** unless it's hidden. A field that shows the guest a one is always
+  saved, since the guest would miss it. Likewise, an optional alias is left out only while it shows
+  zero, and a write-once field only until the guest writes it, even with a zero.
+- **Put it in a register that the earlier layout has,** in bits that were free or reserved.
+  Registers are always saved, so add a new one a release ahead, with no fields.
+- **Don't make it the key or the mask of an existing field.** That changes the existing field, and
+  the move is refused.
+- **Keep a hidden field's reset value the same in later releases.** If the field was left out, it
+  takes the other host's.
+
+The other host treats a field that was left out like any that wasn't saved, whatever its own marks.
+The mark doesn't affect accesses, events or ids.
+
 NOTES.md has the rest of the rules.
 
 ## Calls
@@ -118,7 +143,7 @@ NOTES.md has the rest of the rules.
 | `outcome.value` | What the guest read, or for a write, what it would read there next. |
 | `outcome.has_events()`, `triggered(field)`, `event_bits(field)` | Test for events, without allocating. `bank.events(outcome)` lists them. |
 | `bank.get(field)`, `bank.set(field, value)`, `bank.reset()` | The host's side, which locks don't stop. |
-| `bank.save()` | Returns a `Snapshot`, which `bytes.encode` can write. It includes the hidden fields, and has no checksum. The version before aliases can't decode it. |
+| `bank.save()` | Returns a `Snapshot`, which `bytes.encode` can write. It includes the hidden fields, leaves out the optional ones that are unused, and has no checksum. The version before aliases can't decode it. |
 | `snapshot.mismatches(layout)` | Lists every reason why another host's layout can't take that state. |
 | `bank.restore(snapshot)` | Takes on all of the state, or fails with the mismatches and changes nothing. |
 
@@ -139,7 +164,8 @@ which each bank has under 3 KB.
 
 bench/main.stet times one kind of access at a time, which the processor can predict. A read takes
 about 5 ns and a write about 17 ns, whether the registers are close or far apart. A layout of
-100,000 registers compiles in 0.15 s, and is saved and restored in 0.2 s.
+100,000 registers compiles in 0.15 s, and is saved and restored in 0.2 s. That takes
+0.9 s if each of them has 63 optional aliases, since saving one visits the others in its 8 bytes.
 
 Every write makes the same tests, which cover all of the ranges in its 8 bytes, two lists and two
 lock keys. More lists or keys than that take a slower path. So do a `:one_of` whose values are 64 or
@@ -156,7 +182,7 @@ proved.stet. The numbers are those of the rules in NOTES.md.
 
 **For any descriptions that `Layout.new` accepts:**
 - The layout has just those fields, each at its register's address and with the bits, access, reset
-  value, limit, lock, target and mask that were described.
+  value, limit, lock, target, mask and optional mark that were described.
 - `layout.field` finds each by its path, and a read of its register shows it at its described bit,
   unless it's hidden.
 - No lock's key is missing, hidden or an alias.
@@ -189,12 +215,19 @@ proved.stet. The numbers are those of the rules in NOTES.md.
 - It's rejected if it offers a forbidden value to a read-write alias, or if its final result would
   be one, even while the target is locked.
 
+**For `save`:**
+- A snapshot has every register, and every field but the reserved ones and the optional ones that
+  are *unused*, which it never has. A field is unused if it holds its reset value, is hidden or
+  reads as zero, and has no used-up write-once bit.
+- Any field that doesn't hold its reset value is saved with its value, optional or not (10).
+
 **For a move,** which saves, encodes, decodes and restores, between any two layouts (6):
 - Either it's refused and changes nothing, or every address shows what it did before, counting an
-  unmapped one as zero, and including what aliases show. Each field that isn't reserved then keeps
+  unmapped one as zero, and including what aliases show. Each field that was saved then keeps
   its name, access, value and used write-once bits, the paths of its key, target and mask, and
   unless it's hidden, its position. Any other field is hidden or reads as zero.
-- It isn't refused if the two hosts have the same descriptions, in the same order.
+- It isn't refused if the two hosts have the same descriptions, in the same order. Every field then
+  keeps its value and used write-once bits, even one that was left out.
 - For any snapshot, even a damaged one, `restore` succeeds exactly when `mismatches` is empty.
   Neither of those panics or runs forever, and nor does `save`.
 
@@ -227,6 +260,9 @@ still have different triggers, so `events` also panics on an event that it has n
   them.
 - That a move isn't refused when the layouts differ only in the ways that NOTES.md allows, and which
   mismatches are listed when it is. That the list grows no faster than the snapshot and the layout.
+- That a guest can move back to a layout that lacks its unused optional fields, and that the marks
+  don't affect ids, events or restoring.
+- That a layout with no optional field saves the same bytes as before there were any (11).
 - That no hidden bit decides whether a write takes the slower path.
 - Which reason `set` gives for a refusal, and that the bytes which earlier versions saved are read.
 
