@@ -117,11 +117,13 @@ Field { name: "burst", bit: 8, width: 4, access: :read_write, is_optional: true 
 
 `save` leaves out an optional field while it holds its reset value, even if it was changed and then
 put back. So a guest that isn't using the field can move to the earlier layout, on any host that
-runs a version of this package with aliases. A guest that is using it is refused there.
+runs a version of this package with aliases. While the field holds any other value, that move is
+refused. Only its state at that moment counts, so a guest that relies on the field can still lose
+it. An optional doorbell, for one, never stops a move.
 
 - **Give it the reset value zero,** unless it's hidden. A field that shows the guest a one is always
   saved, since the guest would miss it. Likewise, an optional alias is left out only while it shows
-  zero, and a write-once field only until the guest writes it, even with a zero.
+  zero, and a write-once field only until any write covers it, even with a zero.
 - **Put it in a register that the earlier layout has,** in bits that were free or reserved.
   Registers are always saved, so add a new one a release ahead, with no fields.
 - **Don't make it the key or the mask of an existing field.** That changes the existing field, and
@@ -183,8 +185,8 @@ proved.stet. The numbers are those of the rules in NOTES.md.
 **For any descriptions that `Layout.new` accepts:**
 - The layout has just those fields, each at its register's address and with the bits, access, reset
   value, limit, lock, target, mask and optional mark that were described.
-- `layout.field` finds each by its path, and a read of its register shows it at its described bit,
-  unless it's hidden.
+- `layout.field` finds each field by its path. Unless the field is hidden, a read of its register
+  shows it at its described bit.
 - No lock's key is missing, hidden or an alias.
 
 **For any guest access, whether or not it touches an alias (9):**
@@ -194,42 +196,50 @@ proved.stet. The numbers are those of the rules in NOTES.md.
   that differ only in hidden fields answer alike, and still differ only there afterward (2).
 - A write is rejected if it has a one in a reserved field, offers a field a value that its `allowed`
   rules out, or would leave such a value there. A rejected access changes nothing (3).
-- Any other access that has 1 to 8 bytes in one word, and touches a register, is accepted. Each
-  field then holds what the table above says, or for a write to an alias, what the list below says.
-  The value shows the fields that aren't hidden.
-- It uses up no write-once bit and triggers no event outside its own bytes. It changes no bit there
-  either, except the bits of a target that match those it writes in an alias (4).
-- A write doesn't change a field whose key wasn't zero. A write-once bit that takes a write is used
-  up, and then no access changes it or opens it again (5).
+- Any other access is accepted, if it touches a register and has 1 to 8 bytes that don't cross a
+  multiple of 8. Each field responds as the table of `access` kinds says, and the value shows the
+  fields that aren't hidden. A write to an alias has further rules, which are below.
+- Outside its own bytes, it changes no stored bit, uses up no write-once bit and triggers no event.
+  The one exception is that writing an alias's bits changes the same bits of its target (4).
+- A write doesn't change a field that was locked before it, though a read may still clear one. A
+  write-once bit that takes a write is used up, and then no access changes it or opens it again (5).
 - It doesn't panic, allocate or run forever (7).
 
 **For aliases:**
 - No target or mask is missing, hidden, reserved, an alias or of another width, and no alias that
   can be written has a read-only, constant or write-once target.
 - In every state that a bank can be in, `get` of an alias gives its target's value, less any masked
-  bits, and a read shows the same (8). A read changes a target only in the target's own bytes, and
-  `set` of an alias is refused.
-- A write that touches an alias acts on each value through every field that it touches, by that
-  field's access: stores from the lowest position up, then clears, then sets. A locked target stays
-  as it was.
-- It's rejected if it offers a forbidden value to a read-write alias, or if its final result would
-  be one, even while the target is locked.
+  bits, and a read shows the same (8). Reading an alias doesn't change its target, and `set` of an
+  alias is refused.
+- A write to an alias acts on its target, by the alias's own access, unless the target is locked. If
+  one write reaches a value through several fields, stores come first, from the lowest position up,
+  then clears, then sets.
+- A write is rejected if it offers a forbidden value to a read-write alias, or if its final result
+  would be one, even while the target is locked.
 
 **For `save`:**
-- A snapshot has every register, and every field but the reserved ones and the optional ones that
-  are *unused*, which it never has. A field is unused if it holds its reset value, is hidden or
-  reads as zero, and has no used-up write-once bit.
+- A snapshot has every register. The fields that it leaves out are exactly the reserved ones, and
+  the optional ones that are *unused*. A field is unused if it holds its reset value, shows the
+  guest no ones and has no used-up write-once bit.
 - Any field that doesn't hold its reset value is saved with its value, optional or not (10).
 
 **For a move,** which saves, encodes, decodes and restores, between any two layouts (6):
-- Either it's refused and changes nothing, or every address shows what it did before, counting an
-  unmapped one as zero, and including what aliases show. Each field that was saved then keeps
-  its name, access, value and used write-once bits, the paths of its key, target and mask, and
-  unless it's hidden, its position. Any other field is hidden or reads as zero.
-- It isn't refused if the two hosts have the same descriptions, in the same order. Every field then
-  keeps its value and used write-once bits, even one that was left out.
-- For any snapshot, even a damaged one, `restore` succeeds exactly when `mismatches` is empty.
-  Neither of those panics or runs forever, and nor does `save`.
+- A refused move changes nothing.
+- After an accepted move, every address shows what it did before, including what aliases show. An
+  unmapped address counts as zero.
+- Each field that was saved keeps its name, access, value and used-up write-once bits, and the paths
+  of its key, target and mask. Unless it's hidden, it keeps its position too. Any other field is
+  hidden or reads as zero.
+- A move isn't refused if the two hosts have the same descriptions, in the same order. Every field
+  then keeps its value and used-up write-once bits, even one that was left out.
+- For any snapshot, `restore` succeeds exactly when `mismatches` is empty. Neither of those panics
+  or runs forever, and nor does `save`.
+
+A move promises no more than that, so one that's accepted can still change how the device behaves:
+- An optional field that was left out isn't compared. On the other host it may be missing, unlocked
+  or no longer read-only. If it's hidden, it takes that host's reset value.
+- Limits, triggers, reset values and reserved bits may differ between the hosts.
+- A damaged snapshot is restored if it still fits the layout, even if the damage has cleared a lock.
 
 **For the host's calls:**
 - No call leaves a field with a value that it doesn't allow, or a constant with another value.
@@ -237,7 +247,7 @@ proved.stet. The numbers are those of the rules in NOTES.md.
 - `Bank.new` and `reset` give each field its reset value, and open the write-once bits.
 - `get` returns a field's value. `set` changes that value alone, and refuses just those that the
   field can't take.
-- Setting a hidden field's id changes nothing that the guest can see, whichever layout it came from.
+- A `set` of a hidden field changes nothing that the guest can see, even with another layout's id.
 
 The proofs don't cover how long an access takes, or what the host does with a hidden value.
 
@@ -267,6 +277,6 @@ still have different triggers, so `events` also panics on an event that it has n
 - Which reason `set` gives for a refusal, and that the bytes which earlier versions saved are read.
 
 Most of these are compared with a bit-by-bit model, on random layouts and on snapshots that are
-altered at random. The layouts have up to 85 words and 40 lock keys, so that words collide in the
-directory and share their records of used write-once bits. Those with aliases have up to 5 words,
-so that one write often reaches a value several times.
+altered at random. The layouts have up to 85 words of 8 bytes and 40 lock keys, so that words
+collide in the directory and share their records of used write-once bits. Those with aliases have up
+to 5 words, so that one write often reaches a value several times.
