@@ -48,3 +48,46 @@ Three gaps that NOTES.md has as settled are still there. One flipped bit in a sn
 lock, and a snapshot with no registers resets a bank whose reset values are zero. A move to a layout
 that lacks a doorbell's trigger silences it. And an id from before a field was added makes
 `triggered` return false, with no error.
+
+## 2027-01-08, of 97395ff (a second look, at hosts and upgrades)
+**No bug found.** The code is the same as in the review above, so this one looked elsewhere.
+
+### What was tried
+All of it ran in separate host programs that import the package.
+- Upgrades, with real builds of the first version (1a47471) and the last before aliases (c5d651b).
+  Each saved 20,000 random guests, with names that had newlines, NULs and non-ASCII text. Today's
+  version restored them all into banks that were in use, and each answered 60 more calls as before.
+  Snapshots inside a host's own saved record also survived an upgrade from the first version.
+- Four virtual CPUs on four cores, with one bank behind a `locked port`. In 8 million writes, with
+  saves and restores among them, no update or event was lost, and just one CPU got a write-once
+  field. Two million banks made in parallel from one layout were right too.
+- Other builds. JavaScript, Wasm and Python gave the native answers and bytes for 5,000 layouts with
+  aliases and optional fields. A host's release gave the same answers as its plain build.
+- 16,384 descriptions with extreme sizes, bits, widths and addresses, and an empty layout.
+- Hostile snapshots. Two joined together, or one with a huge count, don't decode. A million repeated
+  or unknown registers or fields are refused in under 1 s, and the time grows linearly.
+- A new `must not panic` host, which proves its calls of `set` and `reset` as well as its accesses.
+  Both benchmarks, and `stet release --scripts` on the package.
+
+### For the owner to decide, worst first
+Each follows the rules as written. `c` is a 4-byte register at address 0. Its read-write bit `on`
+(bit 0, `:on_change`) is locked by `lock` (bit 7, write-one-to-set). No field here is optional.
+
+1. **Should a move be able to add a way to undo a lock?** Before it sets `lock`, move the guest to a
+   layout that adds a write-one-to-clear alias of it, at address 4. That's accepted. The guest
+   writes 0x81 to `c`, 1 to address 4 and 0 to `c`, and `on` is cleared. Only a guest whose lock is
+   already set is refused. README.md's list of what a move doesn't promise leaves out new aliases.
+2. **Should a reset after a move be able to drop the host's lock?** Make `lock` read-only, with the
+   reset value 1, and move to a layout where that's 0. The lock holds until `reset`, and then the
+   guest can write `on`. Likewise, a lock that the receiving host sets *before* `restore` is cleared
+   by it, with no warning.
+3. **Should an alias be able to change a watched field unseen?** Add a write-one-to-clear alias of
+   `on`, with no trigger. The guest sets `on`, with an event, and then clears it through the alias,
+   with none. A host that goes by `on`'s events still takes the device to be on.
+4. **Should a key that can't hold a lock be accepted?** If `lock` is reserved, it never locks. If
+   it's clear-on-read and the host sets it, the guest unlocks `on` just by reading `c`.
+5. **Should a field that ignores writes be able to block its neighbors?** Give `c` a doorbell in
+   bit 0, and the demo's `seconds` (bits 8–15, write-once, `:between(1, 120)`). Once that's used up,
+   a 4-byte write of 1 is rejected for offering it zero, and the doorbell doesn't ring.
+6. **Should a move be able to widen a limit?** A guest whose write of 3 to an `:except([3])` field is
+   rejected can move to a layout with no limit, and store 3. Its move back is then refused.
