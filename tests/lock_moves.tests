@@ -1,0 +1,67 @@
+import bytes
+import guestregs { Bank, Difference, Field, Incompatible, Layout, Mismatch, Register, Snapshot }
+import ./helpers { id }
+
+const c: u64 = 0x00
+
+const on = Field { name: "on", bit: 0, access: :read_write, locked_by: "c.lock" }
+const lock = Field { name: "lock", bit: 7, access: :write_one_to_set }
+const debug = Field { ..on, name: "debug", bit: 8, is_optional: true }
+const open_debug = Field { ..debug, locked_by: none }
+
+fn device(fields: [Field]) -> Bank {
+  Bank.new(Layout.new([Register { name: "c", address: c, size: 4, fields }]))
+}
+
+fn sent(source: Bank) -> Snapshot {
+  bytes.try_decode<Snapshot>(bytes.encode(source.save())) else panic("it should read back")
+}
+
+fn moved(source: Bank, take target: Bank) -> Bank {
+  target.restore(sent(source))
+  target
+}
+
+// The target has to be fresh.
+fn expect_refusal(source: Bank, take target: Bank, name: Str, difference: Difference) {
+  expect target.restore(sent(source)) fails Incompatible(e)
+    and e.mismatches == [Mismatch { name, difference }]
+  expect read(target, c) == 0
+}
+
+fn read(take bank: Bank, address: u64) -> u64 { bank.read(address, 4).value }
+
+test "a locked optional field can't arrive unlocked" {
+  var bank = device([on, lock, debug])
+  _ = bank.write(c, 4, 0x80)
+  expect_refusal(bank, device([on, lock, open_debug]), "c.debug", :other_lock)
+
+  var after = moved(bank, device([on, lock, debug]))
+  _ = after.write(c, 4, 0x180)
+  expect read(after, c) == 0x80
+}
+
+test "a layout that lacks a locked optional field refuses the move, until a reset" {
+  var bank = device([on, lock, debug])
+  _ = bank.write(c, 4, 0x80)
+  expect_refusal(bank, device([on, lock]), "c.debug", :missing)
+  bank.reset()
+  expect read(moved(bank, device([on, lock])), c) == 0
+}
+
+test "an unused optional field isn't compared while its lock isn't set" {
+  var bank = device([on, lock, debug])
+  _ = bank.write(c, 4, 1)
+  expect read(moved(bank, device([on, lock])), c) == 1
+  expect read(moved(bank, device([on, lock, open_debug])), c) == 1
+}
+
+test "an optional field that the host has locked can't arrive unlocked" {
+  host_lock = Field { ..lock, access: :read_only }
+  var bank = device([on, host_lock, debug])
+  target = device([on, host_lock, open_debug])
+  bank.set(id(bank, "c.lock"), 1)
+  expect_refusal(bank, target, "c.debug", :other_lock)
+  bank.set(id(bank, "c.lock"), 0)
+  expect read(moved(bank, target), c) == 0
+}
