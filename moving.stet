@@ -54,6 +54,17 @@ internal spec fn Bank.visible_at(self, address: u64) -> u64 {
   @visible_in(index)
 }
 
+// The path of a field's own key, if that's locking it now. A reserved field has nothing to hold.
+internal spec fn Bank.key_holding(self, path: Str) -> Text? {
+  field = try @layout.find(path)
+  slot = try @layout.slot_at(field.word, field.slot)
+  if slot.access is not :reserved and @layout.is_locked(slot, @state) {
+    slot.locked_by
+  } else {
+    none
+  }
+}
+
 internal spec fn Bank.is_saved_as(self, saved: Snapshot) -> Bool {
   saved.is_saved_from(@layout, @state)
 }

@@ -6,7 +6,7 @@ import ./model { Model, Reply, number_of }
 import ./model_snapshot { plain_mismatches, plain_restore, plain_save }
 import ./samples { alter_snapshot, few_words, sample_bits, sample_bytes, sample_registers }
 import ./samples { sample_aliased_registers, sample_large_registers, words_of }
-import ./samples { sample_earlier_registers, sample_optional_registers }
+import ./samples { sample_earlier_registers, sample_optional_registers, sample_releases }
 
 type Answer = accepted(Reply) | rejected(Fault)
 
@@ -192,6 +192,65 @@ test "a guest that moves to an earlier layout and back doesn't notice" (seed: u6
 
 // Reads a copy, so that nothing is cleared.
 fn peek(take bank: Bank, word: u64) -> u64 { bank.read(word, 8).value }
+
+// Uses a bank of a random layout, and tries to move it to another release after each step. `check`
+// gets the model of the guest, the other release, and the bank there after each accepted move.
+fn try_moves(edit rng: Rng, check: fn(Model, Model, Bank)) {
+  (registers, others) = sample_releases(edit rng)
+  var bank = Bank.new(Layout.new(registers)), model = Model.new(registers)
+  var target = Bank.new(Layout.new(others))
+  release = Model.new(others)
+  for _ in 0..6 {
+    saved = bank.save()
+    expect saved == plain_save(model)
+    expect saved.mismatches(bank.layout) == []
+    mismatches = saved.mismatches(target.layout)
+    expect mismatches == plain_mismatches(saved, release)
+    if mismatches.is_empty() {
+      target.restore(saved)
+      check(model, release, target)
+    }
+
+    if rng.chance(0.5) {
+      compare_host_change(edit rng, edit bank, edit model)
+    } else {
+      compare_guest_access(edit rng, edit bank, edit model, words_of(registers))
+    }
+  }
+}
+
+// Whether a guest can change a field's value with one write, of all zeros or all ones, to any byte.
+fn can_change(bank: Bank, path: Str, registers: [Register]) -> Bool {
+  field = id(bank, path)
+  for register in registers {
+    for byte in 0..register.size {
+      for value in [u64(0), 0xff] {
+        var after = copy bank
+        _ = after.write(register.address + u64(byte), 1, value) catch _ { continue }
+        if after.get(field) != bank.get(field) { return true }
+      }
+    }
+  }
+
+  false
+}
+
+test "a field that was locked is still locked by the same key, after a move to any release" (
+  seed: u64,
+) {
+  var rng = random.new(seed)
+  for _ in 0..10 {
+    try_moves(edit rng, (source, release, target) => {
+      for item in source.fields {
+        key = item.field.locked_by else continue
+        if item.field.access is :reserved or not source.is_locked(item.field) { continue }
+        expect release.fields.first_where(other => other.path == item.path)?.field.locked_by == key
+        expect target.get(id(target, key)) != 0
+        expect not can_change(target, item.path, release.registers)
+      }
+    })
+  }
+}
 
 test "a guest can't tell two banks apart by their hidden fields" (seed: u64) {
   var rng = random.new(seed)

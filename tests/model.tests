@@ -82,7 +82,7 @@ fn Model.visible(self, address: u64, size: Int) -> u64 {
   number_of(seen)
 }
 
-fn Model.is_locked(self, field: Field) -> Bool {
+pub fn Model.is_locked(self, field: Field) -> Bool {
   field.locked_by is some(key) and @fields.any(item => item.path == key and item.bits.has(true))
 }
 

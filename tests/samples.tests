@@ -1,5 +1,5 @@
 // Random layouts, and random things to do with them.
-import guestregs { Access, Alias, Allowed, Field, Register, SavedField, Snapshot, Trigger }
+import guestregs { Access, Alias, Allowed, Field, Layout, Register, SavedField, Snapshot, Trigger }
 import random { Rng }
 
 // Two neighbors, one a little way off, and two that are far apart.
@@ -164,6 +164,48 @@ pub fn sample_earlier_registers(edit rng: Rng, registers: [Register]) -> List<Re
   }
 
   earlier
+}
+
+// Two layouts, of which either may be the later release. They're small, and full of locks, aliases
+// and optional fields. They differ in a few fields, so that a move is often accepted.
+pub fn sample_releases(edit rng: Rng) -> (List<Register>, List<Register>) {
+  var first = List.filled_by(3, i => {
+    Register { name: "r{i}", address: 4 * u64(i), size: 4, fields: [] }
+  })
+
+  for _ in 0..rng.between(5, 40) { first = with_other_field(edit rng, first) }
+  var second = copy first
+  for _ in 0..rng.below(8) { second = with_other_field(edit rng, second) }
+  if rng.chance(0.5) { (first, second) } else { (second, first) }
+}
+
+// Adds, changes or removes one field, unless that would make the layout invalid.
+fn with_other_field(edit rng: Rng, registers: [Register]) -> List<Register> {
+  paths = registers.flat_map(owner => owner.fields.map(field => "{owner.name}.{field.name}"))
+  var changed = copy registers
+  edit fields = changed[rng.below(registers.size)].fields
+  byte = rng.below(3)
+  before = fields.first_where(field => field.bit == 8 * byte).map(field => copy field)
+  fields.retain(field => field.bit != 8 * byte)
+
+  accesses = List.filled(6, Access.write_one_to_set) + copy Access.all
+  access = pick(edit rng, accesses)
+  fresh = Field { name: "f{byte}", bit: 8 * byte, width: 2, access, is_optional: rng.chance(0.5) }
+  field = before else fresh
+  match rng.below(8) {
+    0 => {}
+    1 => fields.push(Field { ..fresh, reset: if rng.chance(0.3) { 2 } else { 0 } })
+    2 => fields.push(Field { ..field, is_optional: fresh.is_optional })
+    3 => fields.push(Field { ..field, locked_by: none })
+    4 | 5 => fields.push(Field { ..field, locked_by: rng.choice(paths) })
+    else => {
+      kinds = [Access.read_only, :read_write, :write_one_to_clear, :write_one_to_set]
+      fields.push(Field { ..fresh, access: pick(edit rng, kinds), alias_of: rng.choice(paths) })
+    }
+  }
+
+  _ = Layout.new(changed) catch _ { return copy registers }
+  changed
 }
 
 // The address of each word that has a register.
