@@ -27,6 +27,8 @@
 10. An optional field that doesn't hold its reset value is always saved.
 11. A layout with no optional field saves the same bytes as it did before there were any, and keeps
     its answers and its speed.
+12. A field whose lock is set when the guest is saved is still locked, by the same key, after an
+    accepted move, unless it was reserved.
 
 ## Other rules
 - An access needn't be aligned, and may cover several registers and the gaps between them. It's
@@ -86,6 +88,8 @@
   restore.
 - Saving leaves out an optional field that's *unused* at that moment: it holds its reset value, it's
   hidden or reads as zero, and it has no used-up write-once bit. Its register is still saved.
+- But it's saved whenever its own lock's key isn't zero, unless it's reserved. A layout that lacks
+  it then refuses the move. An alias has no lock of its own, so its target's doesn't count.
 - An optional alias is unused while it shows zero, whatever its target holds and however that's
   marked.
 - A field that was left out is like any that wasn't saved, so nothing checks its place, access, lock

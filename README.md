@@ -124,6 +124,8 @@ it. An optional doorbell, for one, never stops a move.
 - **Give it the reset value zero,** unless it's hidden. A field that shows the guest a one is always
   saved, since the guest would miss it. Likewise, an optional alias is left out only while it shows
   zero, and a write-once field only until any write covers it, even with a zero.
+- **A locked field is saved,** even at its reset value, so that it can't arrive unlocked. While its
+  own lock's key isn't zero, the guest can't move to a layout that lacks it.
 - **Put it in a register that the earlier layout has,** in bits that were free or reserved.
   Registers are always saved, so add a new one a release ahead, with no fields.
 - **Don't make it the key or the mask of an existing field.** That changes the existing field, and
@@ -219,8 +221,8 @@ proved.stet. The numbers are those of the rules in NOTES.md.
 
 **For `save`:**
 - A snapshot has every register. The fields that it leaves out are exactly the reserved ones, and
-  the optional ones that are *unused*. A field is unused if it holds its reset value, shows the
-  guest no ones and has no used-up write-once bit.
+  the optional ones that are *unused* and whose own lock isn't set. A field is unused if it holds
+  its reset value, shows the guest no ones and has no used-up write-once bit.
 - Any field that doesn't hold its reset value is saved with its value, optional or not (10).
 
 **For a move,** which saves, encodes, decodes and restores, between any two layouts (6):
@@ -230,6 +232,7 @@ proved.stet. The numbers are those of the rules in NOTES.md.
 - Each field that was saved keeps its name, access, value and used-up write-once bits, and the paths
   of its key, target and mask. Unless it's hidden, it keeps its position too. Any other field is
   hidden or reads as zero.
+- A field whose own lock was set is still locked, by the same key, unless it was reserved (12).
 - A move isn't refused if the two hosts have the same descriptions, in the same order. Every field
   then keeps its value and used-up write-once bits, even one that was left out.
 - For any snapshot, `restore` succeeds exactly when `mismatches` is empty. Neither of those panics

@@ -66,7 +66,8 @@ pub data Field {
   masked_by: Text? = none,
 
   // Saving leaves it out while it's unused, so that the guest can move to a layout that lacks it.
-  // It's unused if it holds its reset value, shows the guest no ones and has no used-up bits.
+  // It's unused if it holds its reset value, shows the guest no ones and has no used-up bits. But
+  // it's saved while its own lock is set.
   is_optional: Bool = false,
 }
 

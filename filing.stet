@@ -117,6 +117,11 @@ internal spec fn Placed.owns(self, word: Int, slot: Int) -> Bool {
 
 internal spec fn Layout.find(self, path: Str) -> FieldId? { @tables.find(path) }
 
+internal spec fn Layout.slot_named(self, path: Str) -> Slot? {
+  field = try @find(path)
+  @slot_at(field.word, field.slot)
+}
+
 // What `Tables.field` returns, though this has an answer for any tables at all.
 spec fn Tables.find(self, path: Str) -> FieldId? {
   opaque
@@ -192,6 +197,26 @@ internal proof fn locks_all_or_none(layout: Layout, index: Size, slot: Slot, sta
 
   claim layout.words()[index].locks.locked_in(state) & slot.span.mask
     == all_if(layout.is_locked(slot, state), slot.span.mask)
+}
+
+// A field with a lock of its own is locked just while its key isn't zero.
+internal proof fn goes_by_key(layout: Layout, index: Size, at: Size, state: [u64]) {
+  require index < layout.words().size, at < layout.words()[index].slots.size
+  require state.size == layout.reset_state().size
+
+  spec slot = layout.words()[index].slots[at]
+
+  claim if slot.locked_by is some(key) {
+    layout.has_source_at(key)
+      and layout.is_locked(slot, state) == (layout.value_at(key, state) != 0)
+  }
+
+  unfold layout.tables.key_of(slot)
+  prove layout.tables.locks_as_described(slot, layout.words()[index].locks)
+  unfold layout.tables.locks_as_described(slot, layout.words()[index].locks)
+  if slot.locked_by is some(path) and layout.find(path) is some(key) {
+    reads_back(key.span, state[key.word], 0)
+  }
 }
 
 proof fn still_lies_in(register: Placed, before: Word, after: Word) {

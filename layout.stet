@@ -166,6 +166,23 @@ internal fn Layout.slot(self, field: FieldId) -> read Slot {
   @tables.slot(field)
 }
 
+// Whether a field's key isn't zero. An alias obeys its target's lock, but has none of its own.
+internal fn Layout.has_own_lock_set(self, index: Size, at: Size, state: [u64]) -> Bool {
+  spec own = @words()[index].slots[at]
+
+  claim if state.size == @reset_state().size {
+    result == (own.locked_by is not none and @is_locked(own, state))
+  }
+
+  word = @words()[index]
+  slot = word.slots[at]
+  if slot.locked_by is none { return false }
+  locked = word.locks.locked(state)
+  prove locked == word.locks.locked_in(state)
+  proof if state.size == @reset_state().size { locks_all_or_none(self, index, slot, state) }
+  locked & slot.span.mask != 0
+}
+
 fn is_name(name: Str) -> Bool { not name.is_empty() and not name.has('.') }
 
 fn Tables.has(self, field: FieldId) -> Bool {

@@ -2,8 +2,7 @@
 // in proved.stet.
 part of bank
 
-// Whether each of the other bank's fields has a twin here, unless it's reserved, or optional and
-// unused.
+// Whether each of the other bank's fields that needs saving has a twin here.
 internal spec fn Bank.has_fields_of(self, other: Bank) -> Bool {
   every register in other.layout.registers() {
     every at in register.first_slot..register.end_slot {
@@ -56,8 +55,7 @@ internal spec fn Bank.visible_at(self, address: u64) -> u64 {
 
 // The path of a field's own key, if that's locking it now. A reserved field has nothing to hold.
 internal spec fn Bank.key_holding(self, path: Str) -> Text? {
-  field = try @layout.find(path)
-  slot = try @layout.slot_at(field.word, field.slot)
+  slot = try @layout.slot_named(path)
   if slot.access is not :reserved and @layout.is_locked(slot, @state) {
     slot.locked_by
   } else {
@@ -98,6 +96,12 @@ internal proof fn moves_intact(source: Bank, saved: Snapshot, target: Bank) {
   claim every address: u64 { target.visible_at(address) == source.visible_at(address) } by {
     shows_no_more(source, target, address)
     shows_no_more(target, source, address)
+  }
+
+  claim every path: Text {
+    if source.key_holding(path) is some(key) { target.key_holding(path) == key }
+  } by {
+    keeps_key(source, target, path)
   }
 
   keeps_fields(source, saved, target)
@@ -286,6 +290,47 @@ proof fn keeps_value(a: Bank, b: Bank, path: Str) {
   }
 
   prove value == 0 or b.has_twin_of(a, register, id.slot)
+}
+
+// A locked field is saved, so its twin names the same key. That isn't zero, so it keeps its value.
+proof fn keeps_key(source: Bank, target: Bank, path: Str) {
+  require target.has_fields_of(source), source.adds_nothing_to(target)
+
+  claim if source.key_holding(path) is some(key) { target.key_holding(path) == key }
+
+  if source.key_holding(path) is some(key) {
+    id = source.layout.find(path) else never
+    slot = source.layout.words()[id.word].slots[id.slot]
+    layout.goes_by_key(source.layout, id.word, id.slot, source.state)
+    keeps_value(source, target, key)
+    unfold needs_saving(source.layout, source.state, id.word, id.slot)
+    finds_twin(source, target, path)
+    twin = target.layout.find(path) else never
+    layout.goes_by_key(target.layout, twin.word, twin.slot, target.state)
+  }
+}
+
+// A field that needs saving has a twin at the same path.
+proof fn finds_twin(source: Bank, target: Bank, path: Str) {
+  require target.has_fields_of(source)
+  require source.layout.find(path) is some(field)
+    and needs_saving(source.layout, source.state, field.word, field.slot)
+
+  claim are_twins(target.layout.slot_named(path), source.layout.slot_named(path))
+
+  id = source.layout.find(path) else never
+  register = source.layout.register_at(path)
+  prove target.has_twin_of(source, register, id.slot)
+  prove every twin in target.layout.registers() {
+    every at in twin.first_slot..twin.end_slot {
+      if twin.name == register.name
+          and are_twins(target.layout.slot_at(twin.word, at), source.layout.slot_named(path)) {
+        target.layout.slot_named(path) == target.layout.slot_at(twin.word, at)
+      }
+    }
+  } by {
+    layout.finds_named(target.layout, path, twin, at)
+  }
 }
 
 // A read shows each field that isn't hidden at its position, whether or not it's an alias.

@@ -18,6 +18,7 @@ pub type Slot {
   claim @span.is_run()
   claim @limit is none or @access is :read_write | :write_once
   claim @alias is none or @access is :read_only or @access.is_rewritable()
+  claim @alias is none or @locked_by is none
   claim @admits(@reset)
 
 // Returns none if the field can't hold its reset value.
@@ -25,6 +26,7 @@ pub fn Slot.new(field: Field, span: Span) -> Slot? {
   require span.is_run()
   require field.allowed is :any or field.access is :read_write | :write_once
   require field.alias_of is none or field.access is :read_only or field.access.is_rewritable()
+  require field.alias_of is none or field.locked_by is none
 
   claim if result is some(slot) { slot.span == span and slot.is_compiled_from(field) }
 

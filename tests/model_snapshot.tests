@@ -20,7 +20,7 @@ fn saved_field(item: ModelField) -> SavedField {
 fn is_saved(model: Model, index: Int) -> Bool {
   ModelField { field, spent, .. } = model.fields[index]
   if field.access is :reserved { return false }
-  if not field.is_optional { return true }
+  if not field.is_optional or model.is_locked(field) { return true }
   bits = model.value_of(index)
   would_be_missed = not spent.is_empty() or (field.access is not :hidden and bits.has(true))
   number_of(bits) != field.reset or would_be_missed

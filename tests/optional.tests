@@ -207,10 +207,25 @@ test "a key or a target can be left out, while the fields that name it are saved
   expect after.write(0, 1, 2).value == 1
 }
 
-test "a locked optional field is left out, and is still locked when the guest comes back" {
+test "a locked optional field is saved, and is still locked after a move" {
   fields = [mode, Field { ..burst, locked_by: "r.mode" }]
   var bank = bank_of(fields)
   _ = bank.write(0, 1, 1)
-  var after = moved(moved(bank, bank_of([mode])), bank_of(fields))
+  expect_refusal(bank, bank_of([mode]), ["r.burst"], :missing)
+  var after = moved(bank, bank_of(fields))
   expect after.write(1, 1, 3).value == 0
+}
+
+test "a lock that's set saves its own optional field, but not an alias or a reserved field" {
+  locked = Field { ..burst, locked_by: "r.mode" }
+  var bank = bank_of([
+    mode,
+    locked,
+    Field { ..alias("poke", 16, 4, :read_write, "r.burst"), is_optional: true },
+    Field { ..locked, name: "spare", bit: 24, access: :reserved },
+    Field { ..tuning, bit: 32, locked_by: "r.mode" },
+  ])
+  expect saved_paths(bank) == ["r.mode"]
+  _ = bank.write(0, 1, 2)
+  expect saved_paths(bank) == ["r.mode", "r.burst", "r.tuning"]
 }
