@@ -1,16 +1,26 @@
 import bytes
-import guestregs { Bank, Difference, Field, Incompatible, Layout, Mismatch, Register, Snapshot }
+import guestregs { Access, Bank, Difference, Field, Incompatible, Layout, Mismatch, Register }
+import guestregs { Snapshot }
 import ./helpers { id }
 
 const c: u64 = 0x00
+const u: u64 = 0x04
 
 const on = Field { name: "on", bit: 0, access: :read_write, locked_by: "c.lock" }
 const lock = Field { name: "lock", bit: 7, access: :write_one_to_set }
 const debug = Field { ..on, name: "debug", bit: 8, is_optional: true }
 const open_debug = Field { ..debug, locked_by: none }
+const undo = Field { name: "undo", bit: 0, access: :write_one_to_clear, alias_of: "c.lock" }
 
 fn device(fields: [Field]) -> Bank {
   Bank.new(Layout.new([Register { name: "c", address: c, size: 4, fields }]))
+}
+
+fn device_with_u(c_fields: [Field], u_fields: [Field]) -> Bank {
+  Bank.new(Layout.new([
+    Register { name: "c", address: c, size: 4, fields: c_fields },
+    Register { name: "u", address: u, size: 4, fields: u_fields },
+  ]))
 }
 
 fn sent(source: Bank) -> Snapshot {
@@ -64,4 +74,39 @@ test "an optional field that the host has locked can't arrive unlocked" {
   expect_refusal(bank, target, "c.debug", :other_lock)
   bank.set(id(bank, "c.lock"), 0)
   expect read(moved(bank, target), c) == 0
+}
+
+fn mismatched(source: Bank, target: Bank) -> List<Text> {
+  sent(source).mismatches(target.layout).map(mismatch => mismatch.name)
+}
+
+test "a move can't add an alias that would undo a lock, whether or not that's set" {
+  var bank = device([on, lock, debug])
+  access = each(Access.write_one_to_clear, :read_write)
+  target = device_with_u([on, lock, debug], [Field { ..undo, access }])
+  expect mismatched(bank, target) == ["u.undo"]
+  _ = bank.write(c, 4, 0x80)
+  expect mismatched(bank, target) == ["u.undo"]
+}
+
+test "a move can add an alias that can't undo a write-one-to-set key" {
+  (key, added) = each(
+    (lock, Field { ..undo, access: :read_only }),
+    (lock, Field { ..undo, access: :write_one_to_set }),
+    (lock, Field { ..undo, alias_of: "c.on" }),
+    (Field { ..lock, access: :read_write }, undo),
+  )
+
+  expect read(moved(device([on, key, debug]), device_with_u([on, key, debug], [added])), c) == 0
+}
+
+test "an optional alias that can undo a lock is saved with its key" {
+  bank = device_with_u([on, lock, debug], [Field { ..undo, is_optional: true }])
+  expect read(moved(bank, bank), c) == 0
+  expect_refusal(bank, device_with_u([on, lock, debug], []), "u.undo", :missing)
+}
+
+test "a move can add a key together with an alias that undoes it" {
+  open_on = Field { ..on, locked_by: none }
+  expect read(moved(device([open_on]), device_with_u([open_on, lock, debug], [undo])), c) == 0
 }
