@@ -143,6 +143,13 @@ internal spec fn Layout.is_locked(self, slot: Slot, state: [u64]) -> Bool {
   @tables.is_locked(slot, state)
 }
 
+// Whether any field is locked by the one at this path.
+internal spec fn Layout.is_key(self, path: Str) -> Bool {
+  any word in @words() {
+    any slot in word.slots { slot.locked_by == path }
+  }
+}
+
 // The path of a field's key. An alias has its target's.
 spec fn Tables.key_of(self, slot: Slot) -> Text? {
   opaque

@@ -69,6 +69,15 @@ internal spec fn Layout.alias_value(self, slot: Slot, state: [u64]) -> u64 {
   @value_at(alias.target, state) & @value_at(alias.mask else alias.target, state)
 }
 
+// Whether a field has an alias that can do more than show it and set its bits.
+internal spec fn Layout.can_clear_by_alias(self, path: Str) -> Bool {
+  any word in @words() {
+    any slot in word.slots {
+      slot.alias?.target == path and slot.access is not (:read_only | :write_one_to_set)
+    }
+  }
+}
+
 internal spec fn Layout.links_in(self, index: Int) -> [Link] {
   if 0 <= index < @links.size { @links[index] } else { [] }
 }

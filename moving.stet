@@ -63,6 +63,14 @@ internal spec fn Bank.key_holding(self, path: Str) -> Text? {
   }
 }
 
+// Whether a field is saved, is write-one-to-set, and has no alias that could clear it.
+internal spec fn Bank.saves_one_way(self, path: Str) -> Bool {
+  @layout.find(path) is some(field)
+    and field.access is :write_one_to_set
+    and needs_saving(@layout, @state, field.word, field.slot)
+    and not @layout.can_clear_by_alias(path)
+}
+
 internal spec fn Bank.is_saved_as(self, saved: Snapshot) -> Bool {
   saved.is_saved_from(@layout, @state)
 }

@@ -66,6 +66,15 @@ pub fn move(source: Bank, edit target: Bank) {
     }
   }
 
+  // A saved write-one-to-set key that no alias could clear has no such alias, if it's still a key.
+  claim if succeeds {
+    every path: Text {
+      if source.saves_one_way(path) and target.layout.is_key(path) {
+        not target.layout.can_clear_by_alias(path)
+      }
+    }
+  }
+
   claim if fails { identical(target, old target) }
 
   // If the two hosts have the same descriptions, it's never refused, and even the fields that were

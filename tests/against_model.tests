@@ -2,7 +2,7 @@ import bytes
 import guestregs { Bank, Fault, Incompatible, InvalidValue, Layout, Outcome, Register, Snapshot }
 import random { Rng }
 import ./helpers { id }
-import ./model { Model, Reply, number_of }
+import ./model { Model, ModelField, Reply, number_of }
 import ./model_snapshot { plain_mismatches, plain_restore, plain_save }
 import ./samples { alter_snapshot, few_words, sample_bits, sample_bytes, sample_registers }
 import ./samples { sample_aliased_registers, sample_large_registers, words_of }
@@ -193,9 +193,9 @@ test "a guest that moves to an earlier layout and back doesn't notice" (seed: u6
 // Reads a copy, so that nothing is cleared.
 fn peek(take bank: Bank, word: u64) -> u64 { bank.read(word, 8).value }
 
-// Uses a bank of a random layout, and tries to move it to another release after each step. `check`
-// gets the model of the guest, the other release, and the bank there after each accepted move.
-fn try_moves(edit rng: Rng, check: fn(Model, Model, Bank)) {
+// Uses a bank of a random layout, and tries to move it to another release after each step. After an
+// accepted move, `check` gets the guest's model and snapshot, that release, and the bank there.
+fn try_moves(edit rng: Rng, check: fn(Model, Snapshot, Model, Bank)) {
   (registers, others) = sample_releases(edit rng)
   var bank = Bank.new(Layout.new(registers)), model = Model.new(registers)
   var target = Bank.new(Layout.new(others))
@@ -208,7 +208,7 @@ fn try_moves(edit rng: Rng, check: fn(Model, Model, Bank)) {
     expect mismatches == plain_mismatches(saved, release)
     if mismatches.is_empty() {
       target.restore(saved)
-      check(model, release, target)
+      check(model, saved, release, target)
     }
 
     if rng.chance(0.5) {
@@ -240,13 +240,39 @@ test "a field that was locked is still locked by the same key, after a move to a
 ) {
   var rng = random.new(seed)
   for _ in 0..10 {
-    try_moves(edit rng, (source, release, target) => {
+    try_moves(edit rng, (source, _, release, target) => {
       for item in source.fields {
         key = item.field.locked_by else continue
         if item.field.access is :reserved or not source.is_locked(item.field) { continue }
         expect release.fields.first_where(other => other.path == item.path)?.field.locked_by == key
         expect target.get(id(target, key)) != 0
         expect not can_change(target, item.path, release.registers)
+      }
+    })
+  }
+}
+
+fn has_path(saved: Snapshot, path: Str) -> Bool {
+  saved.registers.any(owner => owner.fields.any(field => "{owner.name}.{field.name}" == path))
+}
+
+test "a saved key that no alias could clear can't be cleared, after a move to any release" (
+  seed: u64,
+) {
+  var rng = random.new(seed)
+  for _ in 0..10 {
+    try_moves(edit rng, (source, saved, release, target) => {
+      for ModelField { path, field, .. } in source.fields {
+        if field.access is not :write_one_to_set or not has_path(saved, path) { continue }
+        if not release.fields.any(other => other.field.locked_by == path) { continue }
+        aliases = source.fields.filter(other => other.field.alias_of == path)
+        if not aliases.all(alias => alias.field.access is :read_only | :write_one_to_set) {
+          continue
+        }
+
+        var locked = copy target
+        locked.set(id(locked, path), (1 << field.width) - 1)
+        expect not can_change(locked, path, release.registers)
       }
     })
   }

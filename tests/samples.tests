@@ -182,6 +182,8 @@ pub fn sample_releases(edit rng: Rng) -> (List<Register>, List<Register>) {
 // Adds, changes or removes one field, unless that would make the layout invalid.
 fn with_other_field(edit rng: Rng, registers: [Register]) -> List<Register> {
   paths = registers.flat_map(owner => owner.fields.map(field => "{owner.name}.{field.name}"))
+  keys = registers.flat_map(owner => owner.fields.filter_map(field => field.locked_by))
+  target = rng.choice(keys + keys + paths)  // An alias is often a key's.
   var changed = copy registers
   edit fields = changed[rng.below(registers.size)].fields
   byte = rng.below(3)
@@ -200,7 +202,7 @@ fn with_other_field(edit rng: Rng, registers: [Register]) -> List<Register> {
     4 | 5 => fields.push(Field { ..field, locked_by: rng.choice(paths) })
     else => {
       kinds = [Access.read_only, :read_write, :write_one_to_clear, :write_one_to_set]
-      fields.push(Field { ..fresh, access: pick(edit rng, kinds), alias_of: rng.choice(paths) })
+      fields.push(Field { ..fresh, access: pick(edit rng, kinds), alias_of: target })
     }
   }
 
