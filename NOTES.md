@@ -25,10 +25,13 @@
 9. No alias lets a guest change a host-owned, locked or write-once bit, store a forbidden value,
    learn a hidden bit or crash the host.
 10. An optional field that doesn't hold its reset value is always saved.
-11. A layout with no optional field saves the same bytes as it did before there were any, and keeps
-    its answers and its speed.
+11. A layout with no optional field saves the same bytes as it did before there were any, and
+    every access keeps its answer and its speed.
 12. A field whose lock is set when the guest is saved is still locked, by the same key, after an
     accepted move, unless it was reserved.
+13. If a saved write-one-to-set key had no alias that could clear it, it has none after an accepted
+    move in which it's still a key.
+14. A move between hosts with the same descriptions is never refused, if this version saved it.
 
 ## Other rules
 - An access needn't be aligned, and may cover several registers and the gaps between them. It's
@@ -80,8 +83,13 @@
 - The host's `get` of an alias gives what the guest would read, and its `set` is refused. Ids don't
   depend on which fields are aliases, and each bank goes by its own layout.
 - A saved alias has to keep its target and mask, and a saved field can't become an alias or stop
-  being one. An alias that wasn't saved has to read zero after the move. Reserved fields aren't
-  saved, so one may become an alias on those terms.
+  being one. An alias that wasn't saved has to read zero after the move.
+- An alias is *unlocking* if it's read-write or write-one-to-clear, and its target is a
+  write-one-to-set field that's the key of any lock in that layout. A layout refuses a move if one
+  of its unlocking aliases wasn't saved but the target was, whatever the key's value, and even if
+  another alias could already clear it.
+- Such an alias is listed once: as `:new_bits` if it would show a one, or else as `:new_unlock`.
+- Reserved fields aren't saved, so one may become an alias on the same terms as a new one.
 
 ### Optional fields
 - Any field can be marked optional. The mark isn't saved, and affects no access, event, id or
@@ -91,6 +99,9 @@
 - But it's saved whenever its own lock's key isn't zero, unless it's reserved. A layout that lacks
   it then refuses the move. An alias has no lock of its own, so its target's doesn't count.
 - An optional alias is unused while it shows zero, whatever its target holds and however that's
-  marked.
+  marked. But an unlocking one is saved whenever its target is.
+- An earlier version's snapshot is judged by the same rules. So if it left out an unlocking alias of
+  a saved key, even the same descriptions refuse it. If it left out a locked field, that isn't
+  compared.
 - A field that was left out is like any that wasn't saved, so nothing checks its place, access, lock
   or target on the other host. A hidden one takes that host's reset value, even if it's another.

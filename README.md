@@ -107,6 +107,11 @@ fn main() {
 - Only the fields that an access touches trigger events. So above, a write to `ack` has no event for
   `active`, and the host has to `get` that again.
 
+An alias is *unlocking* if it's `:read_write` or `:write_one_to_clear`, and its target is a
+`:write_one_to_set` field that's the key of any lock in that layout. A move can't add one. A layout
+refuses a snapshot that has the key but not the alias, whatever the key's value, and even if another
+alias could already clear it.
+
 ## Adding a field so that guests can still move back
 A layout refuses a snapshot that has a field which it lacks. So when a release adds a field, mark it
 as optional:
@@ -126,6 +131,9 @@ it. An optional doorbell, for one, never stops a move.
   zero, and a write-once field only until any write covers it, even with a zero.
 - **A locked field is saved,** even at its reset value, so that it can't arrive unlocked. While its
   own lock's key isn't zero, the guest can't move to a layout that lacks it.
+- **An unlocking alias is saved whenever its key is,** so release the two together. An earlier
+  version of this package left out an optional one that showed zero, and such a snapshot is refused,
+  even by the same descriptions. Drop the mark there, and save the guest again.
 - **Put it in a register that the earlier layout has,** in bits that were free or reserved.
   Registers are always saved, so add a new one a release ahead, with no fields.
 - **Don't make it the key or the mask of an existing field.** That changes the existing field, and
@@ -147,7 +155,7 @@ NOTES.md has the rest of the rules.
 | `outcome.value` | What the guest read, or for a write, what it would read there next. |
 | `outcome.has_events()`, `triggered(field)`, `event_bits(field)` | Test for events, without allocating. `bank.events(outcome)` lists them. |
 | `bank.get(field)`, `bank.set(field, value)`, `bank.reset()` | The host's side, which locks don't stop. |
-| `bank.save()` | Returns a `Snapshot`, which `bytes.encode` can write. It includes the hidden fields, leaves out the optional ones that are unused, and has no checksum. The version before aliases can't decode it. |
+| `bank.save()` | Returns a `Snapshot`, which `bytes.encode` can write. It includes the hidden fields, may leave out optional ones as described above, and has no checksum. The version before aliases can't decode it. |
 | `snapshot.mismatches(layout)` | Lists every reason why another host's layout can't take that state. |
 | `bank.restore(snapshot)` | Takes on all of the state, or fails with the mismatches and changes nothing. |
 
@@ -222,7 +230,8 @@ proved.stet. The numbers are those of the rules in NOTES.md.
 **For `save`:**
 - A snapshot has every register. The fields that it leaves out are exactly the reserved ones, and
   the optional ones that are *unused* and whose own lock isn't set. A field is unused if it holds
-  its reset value, shows the guest no ones and has no used-up write-once bit.
+  its reset value, shows the guest no ones and has no used-up write-once bit. The one exception is
+  an unlocking alias, which is saved whenever its target is.
 - Any field that doesn't hold its reset value is saved with its value, optional or not (10).
 
 **For a move,** which saves, encodes, decodes and restores, between any two layouts (6):
@@ -233,8 +242,12 @@ proved.stet. The numbers are those of the rules in NOTES.md.
   of its key, target and mask. Unless it's hidden, it keeps its position too. Any other field is
   hidden or reads as zero.
 - A field whose own lock was set is still locked, by the same key, unless it was reserved (12).
-- A move isn't refused if the two hosts have the same descriptions, in the same order. Every field
-  then keeps its value and used-up write-once bits, even one that was left out.
+- A saved write-one-to-set field that had no alias which could clear it still has none, if it's a
+  key on the other host (13).
+- A move isn't refused if the two hosts have the same descriptions, in the same order (14). Every
+  field then keeps its value and used-up write-once bits, even one that was left out.
+- No snapshot, from any version, is restored if it has the key of one of the layout's unlocking
+  aliases but not that alias.
 - For any snapshot, `restore` succeeds exactly when `mismatches` is empty. Neither of those panics
   or runs forever, and nor does `save`.
 

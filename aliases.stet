@@ -58,6 +58,21 @@ internal fn Layout.links_forbid(self, index: Size, state: [u64], touched: u64, d
   false
 }
 
+// If a field is an unlocking alias, returns its target. That's a write-one-to-set key, whose lock
+// the guest couldn't undo without such an alias.
+internal fn Layout.key_undone_by(self, slot: Slot) -> FieldId? {
+  claim result == @undone_key(slot)
+  claim if result is some(key) { @has(key) }
+
+  proof unfold @undone_key(slot)
+  proof unfold are_keys_of(@tables.key_paths, @tables.words)
+  alias = try slot.alias
+  if slot.access is not (:read_write | :write_one_to_clear) { return none }
+  if not @tables.key_paths.has(alias.target) { return none }
+  key = try @field(alias.target)
+  if key.access is :write_one_to_set { key } else { none }
+}
+
 // Checks all that an alias, or a mask, can get wrong by itself.
 fn alias_flaw(field: Field) -> Flaw? {
   is_alias = field.alias_of is not none

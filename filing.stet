@@ -144,10 +144,18 @@ internal spec fn Layout.is_locked(self, slot: Slot, state: [u64]) -> Bool {
 }
 
 // Whether any field is locked by the one at this path.
-internal spec fn Layout.is_key(self, path: Str) -> Bool {
-  any word in @words() {
+internal spec fn Layout.is_key(self, path: Str) -> Bool { is_key_in(@words(), path) }
+
+spec fn is_key_in(words: [Word], path: Str) -> Bool {
+  any word in words {
     any slot in word.slots { slot.locked_by == path }
   }
+}
+
+spec fn are_keys_of(paths: Set<Text>, words: [Word]) -> Bool {
+  opaque
+
+  every path: Text { paths.has(path) == is_key_in(words, path) }
 }
 
 // The path of a field's key. An alias has its target's.

@@ -69,12 +69,14 @@ type Tables {
   directory: Directory = Directory.new(Map()),
   registers: List<Placed> = [],
   register_indexes: Map<Text, Size> = Map(),
+  key_paths: Set<Text> = Set(),  // The fields that lock any field.
 }
 
 // A compiled set of registers. It never changes, and its copies share their memory.
 pub type Layout { tables: Frozen<Tables>, links: Frozen<List<List<Link>>> }
   claim @tables.is_filed(@tables.directory.all)
   claim every word in @tables.words { @tables.are_locks_of(word, word.locks) }
+  claim are_keys_of(@tables.key_paths, @tables.words)
   claim state.has_room(@tables.words, @tables.reset_state.size)
   claim state.shares_no_bits(@tables.words)
   claim state.is_reset(@tables.reset_state, @tables.words)
@@ -110,6 +112,7 @@ pub fn Layout.new(registers: [Register]) -> Layout fails InvalidLayout {
 
   tables.directory = Directory.new(word_indexes)
   tables.reset_state = state.lay_out(edit tables.words)
+  tables.key_paths = key_paths_of(tables.words)
   prove have_same_fields(tables.words, unlocked.words)
   prove every index, word in tables.words { tables.are_locks_of(word, word.locks) } by {
     keeps_locks(unlocked, tables, index, word.locks)
@@ -347,6 +350,27 @@ fn Tables.compile_locks(self) -> List<Locks> fails InvalidLayout {
   }
 
   locks
+}
+
+fn key_paths_of(words: [Word]) -> Set<Text> {
+  claim are_keys_of(result, words)
+
+  var paths = Set<Text>()
+  for done, word in words {
+    invariant every path: Text { paths.has(path) == is_key_in(words[..done], path) }
+
+    spec before = paths
+    for at, slot in word.slots {
+      invariant every path: Text {
+        paths.has(path)
+          == (before.has(path) or any earlier in word.slots[..at] { earlier.locked_by == path })
+      }
+
+      if slot.locked_by is some(path) { _ = paths.add(path) }
+    }
+  }
+
+  paths
 }
 
 // Returns a flaw if the slot's key doesn't exist, is hidden or is an alias.

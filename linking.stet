@@ -78,6 +78,20 @@ internal spec fn Layout.can_clear_by_alias(self, path: Str) -> Bool {
   }
 }
 
+// The target of an unlocking alias. It's none for any other field.
+internal spec fn Layout.undone_key(self, slot: Slot) -> FieldId? {
+  opaque
+
+  claim if result is some(key) { @has(key) and slot.alias is not none }
+
+  alias = try slot.alias
+  key = try @find(alias.target)
+  is_unlocking = slot.access is :read_write | :write_one_to_clear
+    and key.access is :write_one_to_set
+    and @is_key(alias.target)
+  if is_unlocking { key } else { none }
+}
+
 internal spec fn Layout.links_in(self, index: Int) -> [Link] {
   if 0 <= index < @links.size { @links[index] } else { [] }
 }

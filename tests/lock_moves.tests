@@ -1,4 +1,5 @@
 import bytes
+import codec
 import guestregs { Access, Bank, Difference, Field, Incompatible, Layout, Mismatch, Register }
 import guestregs { Snapshot }
 import ./helpers { id }
@@ -23,9 +24,13 @@ fn device_with_u(c_fields: [Field], u_fields: [Field]) -> Bank {
   ]))
 }
 
-fn sent(source: Bank) -> Snapshot {
-  bytes.try_decode<Snapshot>(bytes.encode(source.save())) else panic("it should read back")
+fn decoded(encoded: [u8]) -> Snapshot {
+  bytes.try_decode<Snapshot>(encoded) else panic("it should read back")
 }
+
+fn from_hex(hex: Str) -> Snapshot { decoded(codec.from_hex(hex) else panic("it's hex")) }
+
+fn sent(source: Bank) -> Snapshot { decoded(bytes.encode(source.save())) }
 
 fn moved(source: Bank, take target: Bank) -> Bank {
   target.restore(sent(source))
@@ -76,17 +81,13 @@ test "an optional field that the host has locked can't arrive unlocked" {
   expect read(moved(bank, target), c) == 0
 }
 
-fn mismatched(source: Bank, target: Bank) -> List<Text> {
-  sent(source).mismatches(target.layout).map(mismatch => mismatch.name)
-}
-
 test "a move can't add an alias that would undo a lock, whether or not that's set" {
   var bank = device([on, lock, debug])
   access = each(Access.write_one_to_clear, :read_write)
   target = device_with_u([on, lock, debug], [Field { ..undo, access }])
-  expect mismatched(bank, target) == ["u.undo"]
+  expect_refusal(bank, target, "u.undo", :new_unlock)
   _ = bank.write(c, 4, 0x80)
-  expect mismatched(bank, target) == ["u.undo"]
+  expect_refusal(bank, target, "u.undo", :new_bits)
 }
 
 test "a move can add an alias that can't undo a write-one-to-set key" {
@@ -109,4 +110,51 @@ test "an optional alias that can undo a lock is saved with its key" {
 test "a move can add a key together with an alias that undoes it" {
   open_on = Field { ..on, locked_by: none }
   expect read(moved(device([open_on]), device_with_u([open_on, lock, debug], [undo])), c) == 0
+}
+
+test "a move can't add an unlocking alias, even if another could already clear the key" {
+  fields = [on, lock, debug]
+  target = device_with_u(fields, [undo, Field { ..undo, name: "again", bit: 1 }])
+  expect_refusal(device_with_u(fields, [undo]), target, "u.again", :new_unlock)
+}
+
+test "it's the receiving layout's locks that make an alias unlocking, whatever they guard" {
+  guarded = Field { ..debug, access: each(:read_write, :read_only, :hidden, :reserved) }
+  bank = device_with_u([lock], [Field { ..undo, is_optional: true }])
+  expect read(moved(bank, device_with_u([lock], [undo])), c) == 0
+  expect_refusal(bank, device_with_u([lock, guarded], [undo]), "u.undo", :new_unlock)
+}
+
+test "an optional unlocking alias is left out with its key, and saved when a lock saves that" {
+  outer = Field { ..lock, name: "outer", bit: 6 }
+  key = Field { ..lock, is_optional: true, locked_by: "c.outer" }
+  fields = [on, outer, key]
+  var bank = device_with_u(fields, [Field { ..undo, is_optional: true }])
+  expect read(moved(bank, device_with_u(fields, [])), c) == 0
+  _ = bank.write(c, 4, 0x40)
+  expect read(moved(bank, bank), c) == 0x40
+  expect_refusal(bank, device_with_u(fields, []), "u.undo", :missing)
+}
+
+test "an earlier version's snapshot is refused if it left out an unlocking alias" {
+  // That version saved this from a fresh bank of the same layout.
+  saved = from_hex(
+    "81a3d2a2043905df303c63fcfa004163a2089627df30fa82949161bdcddb98fb71fc00426f6e000046632e6c6f"
+      + "636bc0215201e000446c6f636b0700e0c0b68201e0040441756004"
+  )
+
+  bank = device_with_u([on, lock, debug], [Field { ..undo, is_optional: true }])
+  expect saved.mismatches(bank.layout) == [Mismatch { name: "u.undo", difference: :new_unlock }]
+}
+
+test "an earlier version's snapshot still restores if it left out a locked field" {
+  // That version saved this from the same layout, after a write of 0x80.
+  saved = from_hex(
+    "81a3d2a1043905df303c63fcfa004163a2089627df30fa82949161bdcddb98fb71fc00426f6e000046632e6c6f"
+      + "636bc0215201e000446c6f636b0701e0c0b68201e004"
+  )
+
+  var bank = device([on, lock, debug])
+  bank.restore(saved)
+  expect bank.write(c, 4, 0x181).value == 0x80
 }
