@@ -178,6 +178,7 @@ bench/main.stet times one kind of access at a time, which the processor can pred
 about 5 ns and a write about 17 ns, whether the registers are close or far apart. A layout of
 100,000 registers compiles in 0.15 s, and is saved and restored in 0.2 s. That takes
 0.9 s if each of them has 63 optional aliases, since saving one visits the others in its 8 bytes.
+It takes about twice that if they're unlocking aliases, since each then looks up its key.
 
 Every write makes the same tests, which cover all of the ranges in its 8 bytes, two lists and two
 lock keys. More lists or keys than that take a slower path. So do a `:one_of` whose values are 64 or

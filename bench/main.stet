@@ -45,6 +45,18 @@ fn crowded_fields() -> List<Field> {
   })
 }
 
+// The most work that locks add to a move: each bit but two is an alias that can undo a lock.
+fn unlocking_fields() -> List<Field> {
+  List.filled_by(64, bit => {
+    field = Field { name: "f{bit}", bit, access: :read_write }
+    match bit {
+      62 => Field { ..field, locked_by: "r0.f63" }
+      63 => Field { ..field, access: :write_one_to_set }
+      else => Field { ..field, alias_of: "r0.f63" }
+    }
+  })
+}
+
 fn all_optional(fields: [Field]) -> List<Field> {
   fields.map(field => Field { ..field, is_optional: true })
 }
@@ -110,4 +122,5 @@ fn main() {
   time_large_layout("registers with aliases", aliased_fields)
   time_large_layout("registers of optional fields", all_optional(plain_fields + guarded_fields))
   time_large_layout("registers of 63 optional aliases", all_optional(crowded_fields()))
+  time_large_layout("registers of 62 optional unlocking aliases", all_optional(unlocking_fields()))
 }
