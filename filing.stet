@@ -228,7 +228,6 @@ internal proof fn goes_by_key(layout: Layout, index: Size, at: Size, state: [u64
 
   unfold layout.tables.key_of(slot)
   prove layout.tables.locks_as_described(slot, layout.words()[index].locks)
-  unfold layout.tables.locks_as_described(slot, layout.words()[index].locks)
   if slot.locked_by is some(path) and layout.find(path) is some(key) {
     reads_back(key.span, state[key.word], 0)
   }

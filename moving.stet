@@ -319,7 +319,6 @@ proof fn keeps_key(source: Bank, target: Bank, path: Str) {
     slot = source.layout.words()[id.word].slots[id.slot]
     layout.goes_by_key(source.layout, id.word, id.slot, source.state)
     keeps_value(source, target, key)
-    unfold needs_saving(source.layout, source.state, id.word, id.slot)
     finds_twin(source, target, path)
     twin = target.layout.find(path) else never
     layout.goes_by_key(target.layout, twin.word, twin.slot, target.state)
@@ -342,7 +341,6 @@ proof fn keeps_one_way(source: Bank, saved: Snapshot, target: Bank, path: Str) {
       }
     }
   } by {
-    unfold target.layout.undone_key(slot)
     unfold saved.has_key_undone_by(target.layout, slot)
     prove snapshot.has_source(saved.registers, target.layout, target.state, index, at)
   }
@@ -371,9 +369,7 @@ proof fn finds_twin(source: Bank, target: Bank, path: Str) {
 
   claim are_twins(target.layout.slot_named(path), source.layout.slot_named(path))
 
-  id = source.layout.find(path) else never
   register = source.layout.register_at(path)
-  prove target.has_twin_of(source, register, id.slot)
   prove every twin in target.layout.registers() {
     every at in twin.first_slot..twin.end_slot {
       if twin.name == register.name

@@ -442,7 +442,6 @@ proof fn is_restored(findings: Findings, snapshot: Snapshot, layout: Layout) {
     }
   } by {
     prove not findings.lacks_field(layout, index, at)
-    is_seen_or_left(findings, layout, index, at)
     shows_new_bits(findings, layout, index, at)
     finds_new_unlock(findings, snapshot, layout, index, at)
   }
@@ -464,8 +463,6 @@ proof fn finds_new_unlock(
   claim findings.is_new_unlock(layout, index, slot)
     == (findings.has_left(layout, index, at) and snapshot.has_key_undone_by(layout, slot))
 
-  unfold snapshot.has_key_undone_by(layout, slot)
-  unfold layout.undone_key(slot)
   if slot.alias is some(alias) {
     is_seen_or_left(findings, layout, index, at)
     unfold findings.has_seen(layout, index, at)
@@ -486,9 +483,9 @@ proof fn sees_path(findings: Findings, snapshot: Snapshot, layout: Layout, path:
   if layout.find(path) is some(field) {
     register = layout.register_at(path)
     slot = layout.words()[field.word].slots[field.slot]
-    unfold snapshot.has_path(path)
-    prove snapshot.has_path(path) == snapshot.names(register, slot)
     is_seen_or_left(findings, layout, field.word, field.slot)
+
+    // A field is seen just if the snapshot names it.
     if snapshot.names(register, slot) {
       sees_named(findings, snapshot, layout, register, field.slot)
     }
