@@ -1,14 +1,7 @@
 # Notes
 
 ## Open questions about the spec
-- **Should a guest be able to move back past an optional field that reads as anything but zero?**
-  The ticket leaves out every optional field that holds its reset value. But a snapshot can't say
-  what it left out, so the guest would then read zero there on an earlier host, and a host with the
-  very same layout would refuse the move. Rule 6 comes first, so such a field is saved, and a layout
-  that lacks it refuses the move. That covers a reset value other than zero, unless the field is
-  hidden, and an alias that shows a one.
-- **Or past an optional write-once field that it has written with the reset value?** Leaving that
-  out would let the guest write it again, against rules 5 and 6. So it's saved too.
+None.
 
 ## Rules that must always hold
 1. No guest write changes a bit that the host owns.
@@ -31,7 +24,8 @@
     accepted move, unless it was reserved.
 13. If a saved write-one-to-set key had no alias that could clear it, it has none after an accepted
     move in which it's still a key.
-14. A move between hosts with the same descriptions is never refused, if this version saved it.
+14. A move between hosts with the same descriptions is never refused. The one exception is an earlier
+    version's snapshot that left out an unlocking alias, as "Optional fields" says below.
 
 ## Other rules
 - An access needn't be aligned, and may cover several registers and the gaps between them. It's
@@ -59,7 +53,8 @@
   allowed. A hidden field may move or change its width.
 - A register that the layout doesn't have is one mismatch, and its fields aren't listed.
 - Reset values, triggers, limits and reserved bits may differ between hosts. So after a move, a
-  write may be rejected that wasn't before.
+  write may be rejected that wasn't before. A guest that stores a value under a wider limit can't
+  move back while it holds that value.
 - A field that wasn't saved starts at its reset value, which has to be zero unless it's hidden.
 - The version before aliases needn't read what later versions save.
 - A snapshot has no checksum, so the host's transport has to protect it.
@@ -96,8 +91,13 @@
   restore.
 - Saving leaves out an optional field that's *unused* at that moment: it holds its reset value, it's
   hidden or reads as zero, and it has no used-up write-once bit. Its register is still saved.
-- But it's saved whenever its own lock's key isn't zero, unless it's reserved. A layout that lacks
-  it then refuses the move. An alias has no lock of its own, so its target's doesn't count.
+- So one that shows the guest a one is saved even at its reset value. A layout that lacks it refuses
+  the move, and so does a layout that adds a field which would show a one.
+- An optional write-once field is saved once any write has used it up, even with its reset value, or
+  by a driver that only meant to write its neighbors.
+- An optional field is saved whenever its own lock's key isn't zero, unless it's reserved. A layout
+  that lacks it then refuses the move. An alias has no lock of its own, so its target's doesn't
+  count.
 - An optional alias is unused while it shows zero, whatever its target holds and however that's
   marked. But an unlocking one is saved whenever its target is.
 - An earlier version's snapshot is judged by the same rules. So if it left out an unlocking alias of

@@ -108,9 +108,9 @@ fn main() {
   `active`, and the host has to `get` that again.
 
 An alias is *unlocking* if it's `:read_write` or `:write_one_to_clear`, and its target is a
-`:write_one_to_set` field that's the key of any lock in that layout. A move can't add one. A layout
-refuses a snapshot that has the key but not the alias, whatever the key's value, and even if another
-alias could already clear it.
+`:write_one_to_set` field that's the key of any lock in that layout. A layout refuses a snapshot
+that has the key but not the alias, whatever the key's value, and even if another alias could
+already clear it. So a move can't give a saved key a new one.
 
 ## Adding a field so that guests can still move back
 A layout refuses a snapshot that has a field which it lacks. So when a release adds a field, mark it
@@ -120,11 +120,11 @@ as optional:
 Field { name: "burst", bit: 8, width: 4, access: :read_write, is_optional: true }
 ```
 
-`save` leaves out an optional field while it holds its reset value, even if it was changed and then
-put back. So a guest that isn't using the field can move to the earlier layout, on any host that
-runs a version of this package with aliases. While the field holds any other value, that move is
-refused. Only its state at that moment counts, so a guest that relies on the field can still lose
-it. An optional doorbell, for one, never stops a move.
+Apart from the cases below, `save` leaves out an optional field while it holds its reset value, even
+if it was changed and then put back. So a guest that isn't using the field can move to the earlier
+layout, on any host that runs a version of this package with aliases. While the field holds any
+other value, that move is refused. Only its state at that moment counts, so a guest that relies on
+the field can still lose it. An optional doorbell, for one, only stops a move while it's locked.
 
 - **Give it the reset value zero,** unless it's hidden. A field that shows the guest a one is always
   saved, since the guest would miss it. Likewise, an optional alias is left out only while it shows
@@ -133,7 +133,8 @@ it. An optional doorbell, for one, never stops a move.
   own lock's key isn't zero, the guest can't move to a layout that lacks it.
 - **An unlocking alias is saved whenever its key is,** so release the two together. An earlier
   version of this package left out an optional one that showed zero, and such a snapshot is refused,
-  even by the same descriptions. Drop the mark there, and save the guest again.
+  even by the same descriptions. To move that guest, have the earlier version save it from a layout
+  without the mark.
 - **Put it in a register that the earlier layout has,** in bits that were free or reserved.
   Registers are always saved, so add a new one a release ahead, with no fields.
 - **Don't make it the key or the mask of an existing field.** That changes the existing field, and
@@ -141,8 +142,18 @@ it. An optional doorbell, for one, never stops a move.
 - **Keep a hidden field's reset value the same in later releases.** If the field was left out, it
   takes the other host's.
 
-The other host treats a field that was left out like any that wasn't saved, whatever its own marks.
-The mark doesn't affect accesses, events or ids.
+A field that was left out isn't compared, since the snapshot says nothing of it. The other host
+treats it like any that wasn't saved, whatever its own marks. The mark doesn't affect accesses,
+events or ids.
+
+## What to watch for
+- A restore overwrites whatever the host set before it, locks included. A later reset uses the
+  receiving layout's reset values.
+- A host that watches a field needs a trigger on each alias that can write it.
+- A `:clear_on_read` key is undone by a read. A `:reserved` key never locks, though a later release
+  can make it a real key.
+- A field's limit rejects a write even when the field is locked or used up. So a write to its
+  neighbors has to offer it an allowed value, or miss its bytes.
 
 NOTES.md has the rest of the rules.
 
@@ -253,8 +264,11 @@ proved.stet. The numbers are those of the rules in NOTES.md.
   or runs forever, and nor does `save`.
 
 A move promises no more than that, so one that's accepted can still change how the device behaves:
-- An optional field that was left out isn't compared. On the other host it may be missing, unlocked
-  or no longer read-only. If it's hidden, it takes that host's reset value.
+- An optional field that was left out isn't compared. On the other host it may be missing, no longer
+  read-only, or without a lock that hadn't been set yet. If it's hidden, it takes that host's reset
+  value, and if it's a key, it may gain an unlocking alias.
+- An earlier version's snapshot may have left out a locked optional field, which can then arrive
+  unlocked.
 - Limits, triggers, reset values and reserved bits may differ between the hosts.
 - A damaged snapshot is restored if it still fits the layout, even if the damage has cleared a lock.
 
@@ -287,8 +301,8 @@ still have different triggers, so `events` also panics on an event that it has n
   them.
 - That a move isn't refused when the layouts differ only in the ways that NOTES.md allows, and which
   mismatches are listed when it is. That the list grows no faster than the snapshot and the layout.
-- That a guest can move back to a layout that lacks its unused optional fields, and that the marks
-  don't affect ids, events or restoring.
+- That a guest can move back to a layout that lacks the optional fields which were left out, and
+  that the marks don't affect ids, events or restoring.
 - That a layout with no optional field saves the same bytes as before there were any (11).
 - That no hidden bit decides whether a write takes the slower path.
 - Which reason `set` gives for a refusal, and that the bytes which earlier versions saved are read.
@@ -296,4 +310,5 @@ still have different triggers, so `events` also panics on an event that it has n
 Most of these are compared with a bit-by-bit model, on random layouts and on snapshots that are
 altered at random. The layouts have up to 85 words of 8 bytes and 40 lock keys, so that words
 collide in the directory and share their records of used write-once bits. Those with aliases have up
-to 5 words, so that one write often reaches a value several times.
+to 5 words, so that one write often reaches a value several times. Moves are also tried between
+random pairs of small layouts that differ in a few fields, locks and aliases.

@@ -1,4 +1,5 @@
 # Reviews
+The owner has settled every question below. NOTES.md and README.md have the rules that hold today.
 
 ## 2027-01-08, of df7fc93 (optional fields)
 **No bug found.** The cases at the end follow the rules as written, but could hurt a user.

@@ -66,3 +66,12 @@ test "events are listed in the order that their fields were described, however m
   outcome = bank.write(0, 8, value)
   expect bank.events(outcome) == rung.map(field => Event { path: "r.{field.name}", bits: 1 })
 }
+
+test "a write through an alias has no event for its target" {
+  var bank = bank_of([
+    Field { name: "on", bit: 0, access: :read_write, trigger: :on_change },
+    Field { name: "poke", bit: 8, access: :read_write, alias_of: "r.on" },
+  ])
+  expect not bank.write(1, 1, 1).has_events()
+  expect bank.read(0, 1).value == 1
+}

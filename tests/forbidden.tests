@@ -63,3 +63,21 @@ test "the host can't set a forbidden value either" {
   expect bank.set(id(bank, "r.mode"), 3) fails :forbidden
   expect bank.get(id(bank, "r.mode")) == 0
 }
+
+test "a used-up field's limit still rejects a write to its neighbor that covers it" {
+  var bank = bank_of([
+    Field { name: "on", bit: 0, access: :read_write },
+    Field {
+      name: "delay",
+      bit: 8,
+      width: 8,
+      access: :write_once,
+      reset: 1,
+      allowed: :between(1, 9),
+    },
+  ])
+  _ = bank.write(1, 1, 5)
+  expect bank.write(0, 4, 1) fails :forbidden_value
+  expect bank.write(0, 1, 1).value == 1
+  expect bank.write(0, 4, 0x100).value == 0x500
+}

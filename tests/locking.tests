@@ -103,3 +103,37 @@ test "using up one write-once field uses up no other, however many there are" {
     expect bank.write(register.address, 8, 0).value == ones
   }
 }
+
+const setting = Field { name: "setting", bit: 0, access: :read_write, locked_by: "r.key" }
+
+test "a read undoes a clear-on-read key" {
+  var bank = bank_of([setting, Field { name: "key", bit: 8, access: :clear_on_read, reset: 1 }])
+  expect bank.write(0, 1, 1).value == 0
+  _ = bank.read(1, 1)
+  expect bank.write(0, 1, 1).value == 1
+}
+
+test "a reserved key never locks, but a later release can make it a real key" {
+  key = Field { name: "key", bit: 8, access: :reserved }
+  var bank = bank_of([setting, key])
+  expect bank.write(1, 1, 1) fails :forbidden_value
+  expect bank.write(0, 1, 1).value == 1
+
+  var later = bank_of([setting, Field { ..key, access: :write_one_to_set }])
+  later.restore(bank.save())
+  _ = later.write(1, 1, 1)
+  expect later.write(0, 1, 0).value == 1
+}
+
+test "a restore overwrites the host's lock, and a later reset goes by the receiving layout" {
+  key = Field { name: "key", bit: 8, access: :read_only }
+  var bank = bank_of([setting, key])
+  bank.set(id(bank, "r.key"), 1)
+  bank.restore(bank_of([setting, key]).save())
+  expect bank.write(0, 1, 1).value == 1
+
+  bank.restore(bank_of([setting, Field { ..key, reset: 1 }]).save())
+  expect bank.write(0, 1, 1).value == 0
+  bank.reset()
+  expect bank.write(0, 1, 1).value == 1
+}
