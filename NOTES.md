@@ -1,7 +1,11 @@
 # Notes
 
 ## Open questions about the spec
-None.
+- **Should an optional alias that can clear a write-one-to-set field be saved even where that isn't
+  a key?** Today it isn't unlocking there, so it's left out while it shows zero. A later layout that
+  makes the field a key then refuses the move, though both layouts have the alias. So a guest can
+  move back from such a layout, and then not return. Saving the alias would end that, but would stop
+  moves back to a layout that lacks it.
 
 ## Rules that must always hold
 1. No guest write changes a bit that the host owns.

@@ -135,6 +135,8 @@ the field can still lose it. An optional doorbell, for one, only stops a move wh
   version of this package left out an optional one that showed zero, and such a snapshot is refused,
   even by the same descriptions. To move that guest, have the earlier version save it from a layout
   without the mark.
+- **Don't mark an alias whose target a later release will make a key,** if the alias can clear it.
+  It's left out while the target locks nothing, and the later layout then refuses the move.
 - **Put it in a register that the earlier layout has,** in bits that were free or reserved.
   Registers are always saved, so add a new one a release ahead, with no fields.
 - **Don't make it the key or the mask of an existing field.** That changes the existing field, and

@@ -1,5 +1,6 @@
 import bytes
-import guestregs { Bank, Fault, Incompatible, InvalidValue, Layout, Outcome, Register, Snapshot }
+import guestregs { Bank, Fault, Incompatible, InvalidValue, Layout, Mismatch, Outcome, Register }
+import guestregs { Snapshot }
 import random { Rng }
 import ./helpers { id }
 import ./model { Model, ModelField, Reply, number_of }
@@ -178,7 +179,11 @@ test "a guest that moves to an earlier layout and back doesn't notice" (seed: u6
     if mismatches.is_empty() {
       back.restore(bank.save())
       for word in words_of(registers) { expect peek(back, word) == peek(bank, word) }
-      bank.restore(back.save())
+      returning = back.save()
+      refused = returning.mismatches(bank.layout)
+      expect refused == plain_mismatches(returning, model)
+      expect refused.all(mismatch => has_lost_its_lock(mismatch, Model.new(earlier)))
+      if refused.is_empty() { bank.restore(returning) }
     }
 
     compare_host_change(edit rng, edit bank, edit model)
@@ -188,6 +193,15 @@ test "a guest that moves to an earlier layout and back doesn't notice" (seed: u6
 
     expect bank.save() == plain_save(model)
   }
+}
+
+// The one thing that stops a guest's return: an optional alias was left out on the earlier layout,
+// where its target locks nothing, but it's unlocking on the later one.
+fn has_lost_its_lock(mismatch: Mismatch, earlier: Model) -> Bool {
+  alias = earlier.fields.first_where(item => item.path == mismatch.name)?.field else return false
+  mismatch.difference is :new_unlock
+    and alias.is_optional
+    and not earlier.fields.any(item => item.field.locked_by == alias.alias_of)
 }
 
 // Reads a copy, so that nothing is cleared.

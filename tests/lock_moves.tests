@@ -125,6 +125,14 @@ test "it's the receiving layout's locks that make an alias unlocking, whatever t
   expect_refusal(bank, device_with_u([lock, guarded], [undo]), "u.undo", :new_unlock)
 }
 
+test "a guest can't return from a layout where an optional unlocking alias's target isn't a key" {
+  optional_undo = Field { ..undo, is_optional: true }
+  later = device_with_u([lock, debug], [optional_undo])
+  back = moved(later, device_with_u([lock], [optional_undo]))
+  expect_refusal(back, later, "u.undo", :new_unlock)
+  expect read(moved(moved(later, device_with_u([lock], [undo])), later), c) == 0
+}
+
 test "an optional unlocking alias is left out with its key, and saved when a lock saves that" {
   outer = Field { ..lock, name: "outer", bit: 6 }
   key = Field { ..lock, is_optional: true, locked_by: "c.outer" }
