@@ -213,7 +213,7 @@ proved.stet. The numbers are those of the rules in NOTES.md.
   shows it at its described bit.
 - No lock's key is missing, hidden or an alias.
 
-**For any guest access, whether or not it touches an alias (9):**
+**For any guest access, whether or not it touches an alias:**
 - It doesn't change a read-only, constant, hidden or reserved field, though a read-only alias
   follows its target (1).
 - Its value, its events and its rejection don't depend on any hidden field. Two banks of one layout
@@ -246,7 +246,7 @@ proved.stet. The numbers are those of the rules in NOTES.md.
   the optional ones that are *unused* and whose own lock isn't set. A field is unused if it holds
   its reset value, shows the guest no ones and has no used-up write-once bit. The one exception is
   an unlocking alias, which is saved whenever its target is.
-- Any field that doesn't hold its reset value is saved with its value, optional or not (10).
+- Any field that doesn't hold its reset value is saved with its value, optional or not (9).
 
 **For a move,** which saves, encodes, decodes and restores, between any two layouts (6):
 - A refused move changes nothing.
@@ -255,10 +255,10 @@ proved.stet. The numbers are those of the rules in NOTES.md.
 - Each field that was saved keeps its name, access, value and used-up write-once bits, and the paths
   of its key, target and mask. Unless it's hidden, it keeps its position too. Any other field is
   hidden or reads as zero.
-- A field whose own lock was set is still locked, by the same key, unless it was reserved (12).
+- A field whose own lock was set is still locked, by the same key, unless it was reserved (11).
 - A saved write-one-to-set field that had no alias which could clear it still has none, if it's a
-  key on the other host (13).
-- A move isn't refused if the two hosts have the same descriptions, in the same order (14). Every
+  key on the other host (12).
+- A move isn't refused if the two hosts have the same descriptions, in the same order (13). Every
   field then keeps its value and used-up write-once bits, even one that was left out.
 - No snapshot, from any version, is restored if it has the key of one of the layout's unlocking
   aliases but not that alias.
@@ -305,7 +305,7 @@ still have different triggers, so `events` also panics on an event that it has n
   mismatches are listed when it is. That the list grows no faster than the snapshot and the layout.
 - That a guest can move back to a layout that lacks the optional fields which were left out, and
   that the marks don't affect ids, events or restoring.
-- That a layout with no optional field saves the same bytes as before there were any (11).
+- That a layout with no optional field saves the same bytes as before there were any (10).
 - That no hidden bit decides whether a write takes the slower path.
 - Which reason `set` gives for a refusal, and that the bytes which earlier versions saved are read.
 
