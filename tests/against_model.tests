@@ -1,10 +1,10 @@
-import bytes
 import guestregs { Bank, Fault, Incompatible, InvalidValue, Layout, Mismatch, Outcome, Register }
 import guestregs { Snapshot }
 import random { Rng }
 import ./helpers { id }
 import ./model { Model, ModelField, Reply, number_of }
 import ./model_snapshot { plain_mismatches, plain_restore, plain_save }
+import ./move_helpers { moved }
 import ./samples { alter_snapshot, few_words, sample_bits, sample_bytes, sample_registers }
 import ./samples { sample_aliased_registers, sample_large_registers, words_of }
 import ./samples { sample_earlier_registers, sample_optional_registers, sample_releases }
@@ -56,10 +56,7 @@ fn compare_host_change(edit rng: Rng, edit bank: Bank, edit model: Model) {
 // The other host describes the same fields, but the order of its registers may differ. The model
 // carries on as it was, since the guest shouldn't notice the move.
 fn migrated(bank: Bank, registers: [Register], edit rng: Rng) -> Bank {
-  saved = bytes.try_decode<Snapshot>(bytes.encode(bank.save())) else panic("it should read back")
-  var other = Bank.new(Layout.new(rng.sample(registers, registers.size)))
-  other.restore(saved)
-  other
+  moved(bank, Bank.new(Layout.new(rng.sample(registers, registers.size))))
 }
 
 test "a bank agrees with the plain model, on any layout" (seed: u64) {

@@ -1,10 +1,9 @@
-import bytes
-import codec
-import guestregs { Bank, Difference, Field, Incompatible, Layout, Mismatch, Register, Snapshot }
+import guestregs { Bank, Difference, Field, Layout, Register, Snapshot }
 import ./controller {
   ack, active, alias, controller, controller_registers, controller_with, enable,
 }
 import ./helpers { bank_of, id }
+import ./move_helpers { expect_refusal, from_hex, sent }
 
 // The version before aliases saved these, from just the registers enable, ack and control.
 const fresh_hex =
@@ -20,26 +19,18 @@ const pending_hex =
     + "0006e0c087041004181847636f6e74726f6ca3079627df30fa82949161bdcddb98fb00446d6f646500004c636f"
     + "6e74726f6c2e6c6f636bc021520200446c6f636b0800e0c0b68201004563617573651000e0c0996d0804"
 
-fn decoded(encoded: [u8]) -> Snapshot {
-  bytes.try_decode<Snapshot>(encoded) else panic("it should read back")
-}
-
-fn from_hex(hex: Str) -> Snapshot { decoded(codec.from_hex(hex) else panic("it's hex")) }
-
 fn busy_controller(registers: [Register]) -> Snapshot {
   var bank = Bank.new(Layout.new(registers))
   bank.set(id(bank, "ack.bits"), 6)
   _ = bank.write(enable, 4, 3)
-  decoded(bytes.encode(bank.save()))
+  sent(bank)
 }
 
-fn expect_refusal(saved: Snapshot, registers: [Register], name: Str, difference: Difference) {
+// A receiving bank with state of its own, which a refused move mustn't disturb.
+fn receiver(registers: [Register]) -> Bank {
   var bank = Bank.new(Layout.new(registers))
   _ = bank.write(enable, 4, 8)
-  before = bank.save()
-  expect bank.restore(saved) fails Incompatible(e)
-    and e.mismatches == [Mismatch { name, difference }]
-  expect bank.save() == before
+  bank
 }
 
 test "an alias shows the same after a move, and still follows its target" {
@@ -58,8 +49,8 @@ test "an alias keeps its target and mask, and no field becomes one or stops bein
     ("raw.bits", controller_with("raw.bits", (edit f) => f.alias_of = none)),
   )
 
-  expect_refusal(busy_controller(controller_registers()), changed, name, :other_alias)
-  expect_refusal(busy_controller(changed), controller_registers(), name, :other_alias)
+  expect_refusal(busy_controller(controller_registers()), receiver(changed), [name], :other_alias)
+  expect_refusal(busy_controller(changed), receiver(controller_registers()), [name], :other_alias)
 }
 
 test "an alias keeps its name, place and access" {
@@ -69,15 +60,15 @@ test "an alias keeps its name, place and access" {
     (controller_with("poke.cause", (edit f) => f.access = :read_write), Difference.other_access),
   )
 
-  expect_refusal(busy_controller(controller_registers()), changed, "poke.cause", difference)
+  saved = busy_controller(controller_registers())
+  expect_refusal(saved, receiver(changed), ["poke.cause"], difference)
 }
 
 test "a snapshot from before aliases restores, unless a new alias would show a one" {
-  var bank = controller()
-  _ = bank.write(enable, 4, 8)
+  var bank = receiver(controller_registers())
   bank.restore(from_hex(fresh_hex))
   expect bank.save() == controller().save()
-  expect_refusal(from_hex(pending_hex), controller_registers(), "raw.bits", :new_bits)
+  expect_refusal(from_hex(pending_hex), receiver(controller_registers()), ["raw.bits"], :new_bits)
 }
 
 test "a new alias is judged by its target's saved value, and not by its reset value" {
@@ -90,5 +81,5 @@ test "a new alias is judged by its target's saved value, and not by its reset va
 test "a damaged snapshot can't give an alias a value of its own" {
   var saved = controller().save()
   saved.registers[3].fields[0].value = 1
-  expect_refusal(saved, controller_registers(), "raw.bits", :bad_value)
+  expect_refusal(saved, receiver(controller_registers()), ["raw.bits"], :bad_value)
 }

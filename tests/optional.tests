@@ -1,8 +1,9 @@
 import bytes
 import codec
-import guestregs { Bank, Difference, Field, Incompatible, Layout, Mismatch, Register, Snapshot }
+import guestregs { Bank, Field, Layout, Register }
 import ./controller { alias }
 import ./helpers { bank_of, id }
+import ./move_helpers { expect_refusal, moved, read, sent }
 
 const control: u64 = 0x00
 const status: u64 = 0x04
@@ -49,27 +50,9 @@ fn unmarked_device() -> Bank {
   device([mode, unmarked(burst)], [error, unmarked(overruns), unmarked(tuning)])
 }
 
-fn sent(source: Bank) -> Snapshot {
-  bytes.try_decode<Snapshot>(bytes.encode(source.save())) else panic("it should read back")
-}
-
-fn moved(source: Bank, take target: Bank) -> Bank {
-  target.restore(sent(source))
-  target
-}
-
-fn expect_refusal(source: Bank, take target: Bank, names: [Str], difference: Difference) {
-  before = target.save()
-  expect target.restore(sent(source)) fails Incompatible(e)
-    and e.mismatches == names.map(name => Mismatch { name, difference })
-  expect target.save() == before
-}
-
 fn saved_paths(bank: Bank) -> List<Text> {
   bank.save().registers.flat_map(saved => saved.fields.map(field => "{saved.name}.{field.name}"))
 }
-
-fn read(take bank: Bank, address: u64) -> u64 { bank.read(address, 4).value }
 
 test "unused optional fields are left out, and the bytes are those of the version before them" {
   // That version saved these from the old layout, after the same steps.
@@ -90,7 +73,7 @@ test "an optional field that's in use is saved, so a layout without it refuses t
   var bank = new_device(), old_bank = old_device()
   _ = bank.write(control, 4, 0x302)
   _ = old_bank.write(control, 4, 1)
-  expect_refusal(bank, old_bank, ["control.burst"], :missing)
+  expect_refusal(sent(bank), old_bank, ["control.burst"], :missing)
   expect read(moved(bank, new_device()), control) == 0x302
 }
 
@@ -104,7 +87,7 @@ test "an optional field that was changed and then put back is left out" {
 test "an optional field is left out again once a read has cleared it" {
   var bank = new_device()
   bank.set(id(bank, "status.overruns"), 3)
-  expect_refusal(bank, old_device(), ["status.overruns"], :missing)
+  expect_refusal(sent(bank), old_device(), ["status.overruns"], :missing)
   expect bank.read(status, 4).value == 0x300
   expect read(moved(bank, old_device()), status) == 0
 }
@@ -113,7 +96,7 @@ test "an optional field that holds zero is saved, if that isn't its reset value"
   var bank = new_device()
   field = id(bank, "status.tuning")
   bank.set(field, 0)
-  expect_refusal(bank, old_device(), ["status.tuning"], :missing)
+  expect_refusal(sent(bank), old_device(), ["status.tuning"], :missing)
   expect moved(bank, new_device()).get(field) == 0
 }
 
@@ -129,13 +112,13 @@ test "a field that was left out is reset on the other host, whatever that host's
 test "a field that was left out can't start showing a one, whatever the other host's marks" {
   changed = Field { ..burst, reset: 1, is_optional: each(true, false) }
   target = device([mode, changed], [error, overruns, tuning])
-  expect_refusal(new_device(), target, ["control.burst"], :new_bits)
+  expect_refusal(sent(new_device()), target, ["control.burst"], :new_bits)
 }
 
 test "a field isn't optional unless it's marked, and the mark doesn't affect its id" {
   var bank = unmarked_device()
   paths = ["control.burst", "status.overruns", "status.tuning"]
-  expect_refusal(bank, old_device(), paths, :missing)
+  expect_refusal(sent(bank), old_device(), paths, :missing)
 
   marked = new_device()
   for path in paths { expect id(marked, path) == id(bank, path) }
@@ -147,7 +130,7 @@ test "a register is saved even if all of its fields are left out" {
   flag = Field { name: "flag", bit: 0, access: :read_write, is_optional: true }
   extra = Register { name: "extra", address: 0x08, size: 4, fields: [flag] }
   bank = new_device([extra])
-  expect_refusal(bank, old_device(), ["extra"], :missing)
+  expect_refusal(sent(bank), old_device(), ["extra"], :missing)
   expect read(moved(bank, old_device([Register { ..extra, fields: [] }])), 0x08) == 0
 }
 
@@ -159,7 +142,7 @@ test "a hidden field that was left out takes the other host's reset value" {
 test "an optional field that shows the guest a one is saved, even at its reset value" {
   field = Field { ..burst, reset: 5, access: each(:read_write, :read_only, :constant) }
   bank = bank_of([field])
-  expect_refusal(bank, bank_of([]), ["r.burst"], :missing)
+  expect_refusal(sent(bank), bank_of([]), ["r.burst"], :missing)
   expect read(moved(bank, bank_of([field])), 0) == 0x500
 }
 
@@ -168,7 +151,7 @@ test "a guest can't get another go at an optional write-once field by moving" {
   var bank = bank_of([base])
   expect saved_paths(bank) == []
   _ = bank.write(0, 1, 0)
-  expect_refusal(bank, bank_of([]), ["r.base"], :missing)
+  expect_refusal(sent(bank), bank_of([]), ["r.base"], :missing)
 
   var after = moved(bank, bank_of([base]))
   expect after.write(0, 2, 0x5555).value == 0x5500
@@ -189,7 +172,7 @@ test "an optional alias is left out just while it shows zero" {
   expect read(moved(bank, fresh), 0) == 0x0201
 
   _ = bank.write(0, 4, 0x0301)
-  expect_refusal(bank, bank_of([mode, enable]), ["r.active"], :missing)
+  expect_refusal(sent(bank), bank_of([mode, enable]), ["r.active"], :missing)
   expect read(moved(bank, fresh), 0) == 0x01_0301
 }
 
@@ -211,7 +194,7 @@ test "a locked optional field is saved, and is still locked after a move" {
   fields = [mode, Field { ..burst, locked_by: "r.mode" }]
   var bank = bank_of(fields)
   _ = bank.write(0, 1, 1)
-  expect_refusal(bank, bank_of([mode]), ["r.burst"], :missing)
+  expect_refusal(sent(bank), bank_of([mode]), ["r.burst"], :missing)
   var after = moved(bank, bank_of(fields))
   expect after.write(1, 1, 3).value == 0
 }

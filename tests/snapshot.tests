@@ -4,6 +4,7 @@ import guestregs { Bank, Difference, Field, Incompatible, Layout, Mismatch, Regi
 import guestregs { SavedRegister, Snapshot }
 import random
 import ./helpers { bank_of, id }
+import ./move_helpers { from_hex }
 import ./samples { inflate_snapshot, sample_registers }
 
 const mode = Field { name: "mode", bit: 0, width: 4, access: :read_write, reset: 9 }
@@ -158,9 +159,8 @@ test "the bytes that the first version saved are still read, and say what this o
   hex = "81a3d2a1043905df303c63fcfa004172a4079627df30fa82949161bdcddb98fb00446d6f646500094972"
     + "2e76657273696f6ec0215204004776657273696f6e0801e0c0b4ec08004673656372657410183fe0c021"
     + "070818ff446261736518201877e0c0366f1008"
-  encoded = codec.from_hex(hex) else panic("it's hex")
   var bank = bank_of([Field { ..mode, locked_by: "r.version" }, version, secret, base])
-  saved = bytes.try_decode<Snapshot>(encoded) else panic("it should read back")
+  saved = from_hex(hex)
   bank.restore(saved)
   expect bank.save() == saved
   expect bank.write(0, 8, 0x5555_0000_0000).value == 0x5577_0000_0109
@@ -170,14 +170,13 @@ test "the bytes that the first version with aliases saved are still read, and st
   hex = "81a3d2a1043905df303c63fcfa004172a3089627df30fa82949161bdcddb98fb71fc00446d6f64650009"
     + "49722e76657273696f6ec0215204e0004776657273696f6e0801e0c0b4ec08e000447065656b1000e0c0"
     + "413008821ea228ba49722e76657273696f6e49722e76657273696f6e08"
-  encoded = codec.from_hex(hex) else panic("it's hex")
   peek = Field { name: "peek", bit: 16, width: 8, access: :read_only, alias_of: "r.version" }
   var bank = bank_of([
     Field { ..mode, locked_by: "r.version" },
     version,
     Field { ..peek, masked_by: "r.version" },
   ])
-  bank.restore(bytes.try_decode<Snapshot>(encoded) else panic("it should read back"))
-  expect bytes.encode(bank.save()) == encoded
+  bank.restore(from_hex(hex))
+  expect codec.hex(bytes.encode(bank.save())) == hex
   expect bank.read(0, 8).value == 0x01_0109
 }
