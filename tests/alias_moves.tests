@@ -3,7 +3,7 @@ import ./controller {
   ack, active, alias, controller, controller_registers, controller_with, enable,
 }
 import ./helpers { bank_of, id }
-import ./move_helpers { expect_refusal, from_hex, sent }
+import ./move_helpers { expect_refusal, from_hex, moved, read, sent }
 
 // The version before aliases saved these, from just the registers enable, ack and control.
 const fresh_hex =
@@ -76,6 +76,17 @@ test "a new alias is judged by its target's saved value, and not by its reset va
   var bank = bank_of([Field { ..value, reset: 9 }, alias("peek", 8, 8, :read_only, "r.value")])
   bank.restore(bank_of([value]).save())
   expect bank.read(0, 8).value == 0
+}
+
+test "a reserved field can become an alias, unless that would show a one" {
+  mode = Field { name: "mode", bit: 0, width: 2, access: :read_write }
+  var bank = bank_of([mode, Field { name: "peek", bit: 8, width: 2, access: :reserved }], size: 4)
+  later = bank_of([mode, alias("peek", 8, 2, :read_only, "r.mode")], size: 4)
+  var after = moved(bank, later)
+  expect after.write(0, 4, 2).value == 0x202
+
+  _ = bank.write(0, 4, 2)
+  expect_refusal(sent(bank), later, ["r.peek"], :new_bits)
 }
 
 test "a damaged snapshot can't give an alias a value of its own" {

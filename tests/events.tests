@@ -75,3 +75,16 @@ test "a write through an alias has no event for its target" {
   expect not bank.write(1, 1, 1).has_events()
   expect bank.read(0, 1).value == 1
 }
+
+test "an alias of a write-once field still reports writes after that's used up" {
+  base = Field { name: "base", bit: 0, width: 8, access: :write_once, trigger: :on_write }
+  peek = Field { ..base, name: "peek", bit: 8, access: :read_only, alias_of: "r.base" }
+  var bank = bank_of([base, peek], size: 4)
+  base_event = Event { path: "r.base", bits: 0xff }
+  peek_event = Event { path: "r.peek", bits: 0xff }
+
+  first = bank.write(0, 4, 5)
+  expect first.value == 0x505 and bank.events(first) == [base_event, peek_event]
+  second = bank.write(0, 4, 9)
+  expect second.value == 0x505 and bank.events(second) == [peek_event]
+}

@@ -81,3 +81,11 @@ test "a used-up field's limit still rejects a write to its neighbor that covers 
   expect bank.write(0, 1, 1).value == 1
   expect bank.write(0, 4, 0x100).value == 0x500
 }
+
+test "a range that stops nothing is accepted, and so is a trigger that can't fire" {
+  constant = Field { name: "id", bit: 8, width: 8, access: :constant, reset: 5 }
+  fields = [Field { ..mode, allowed: :between(0, 0x20) }, Field { ..constant, trigger: :on_change }]
+  var bank = bank_of(fields, size: 4)
+  outcome = bank.write(0, 4, 0xffff)
+  expect outcome.value == 0x503 and not outcome.has_events()
+}

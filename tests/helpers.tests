@@ -1,8 +1,8 @@
 import guestregs { Bank, Field, FieldId, Layout, Register }
 
-// A bank whose only register, "r", has eight bytes at address 0.
-pub fn bank_of(fields: [Field]) -> Bank {
-  Bank.new(Layout.new([Register { name: "r", address: 0, size: 8, fields }]))
+// A bank whose only register, "r", has `size` bytes at address 0.
+pub fn bank_of(fields: [Field], size: Int = 8) -> Bank {
+  Bank.new(Layout.new([Register { name: "r", address: 0, size, fields }]))
 }
 
 pub fn id(bank: Bank, path: Str) -> FieldId {

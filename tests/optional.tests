@@ -1,6 +1,6 @@
 import bytes
 import codec
-import guestregs { Bank, Field, Layout, Register }
+import guestregs { Bank, Event, Field, Layout, Register }
 import ./controller { alias }
 import ./helpers { bank_of, id }
 import ./move_helpers { expect_refusal, moved, read, sent }
@@ -211,4 +211,18 @@ test "a lock that's set saves its own optional field, but not an alias or a rese
   expect saved_paths(bank) == ["r.mode"]
   _ = bank.write(0, 1, 2)
   expect saved_paths(bank) == ["r.mode", "r.burst", "r.tuning"]
+}
+
+test "an optional doorbell only stops a move while it's locked" {
+  doorbell = Field { name: "kick", bit: 0, access: :constant, trigger: :on_one }
+  lock = Field { name: "lock", bit: 8, access: :write_one_to_set }
+  var bank = bank_of([Field { ..doorbell, locked_by: "r.lock", is_optional: true }, lock], size: 4)
+  earlier = bank_of([lock], size: 4)
+
+  rung = bank.write(0, 4, 1)
+  expect rung.value == 0 and bank.events(rung) == [Event { path: "r.kick", bits: 1 }]
+  expect read(moved(bank, earlier), 0) == 0
+
+  _ = bank.write(0, 4, 0x100)
+  expect_refusal(sent(bank), earlier, ["r.kick"], :missing)
 }

@@ -4,7 +4,7 @@ import guestregs { Bank, Difference, Field, Incompatible, Layout, Mismatch, Regi
 import guestregs { SavedRegister, Snapshot }
 import random
 import ./helpers { bank_of, id }
-import ./move_helpers { from_hex }
+import ./move_helpers { expect_refusal, from_hex, moved, read, sent }
 import ./samples { inflate_snapshot, sample_registers }
 
 const mode = Field { name: "mode", bit: 0, width: 4, access: :read_write, reset: 9 }
@@ -53,6 +53,18 @@ test "reset values, triggers and limits may differ, if the saved value is allowe
   expect target.read(0, 1).value == 9
 }
 
+test "a guest can't move back while it holds a value that only a wider limit allows" {
+  open_mode = Field { name: "mode", bit: 0, width: 2, access: :read_write }
+  var limited = bank_of([Field { ..open_mode, allowed: :except([3]) }], size: 4)
+  expect limited.write(0, 4, 3) fails :forbidden_value
+
+  var unlimited = moved(limited, bank_of([open_mode], size: 4))
+  expect unlimited.write(0, 4, 3).value == 3
+  expect_refusal(sent(unlimited), limited, ["r.mode"], :bad_value)
+  _ = unlimited.write(0, 4, 2)
+  expect read(moved(unlimited, limited), 0) == 2
+}
+
 test "a hidden field can move, but can't be revealed or lose bits" {
   var target = bank_of([Field { ..secret, bit: 50, width: 6, reset: 0 }])
   target.restore(bank_of([secret]).save())
@@ -70,6 +82,15 @@ test "a newer layout can add a field that reads as zero, even in reserved bits" 
   target.restore(bank_of([spare]).save())
   expect target.read(0, 8).value == 0 and target.get(id(target, "r.secret")) == 0x3f
   expect target.write(4, 2, 8).value == 8
+}
+
+test "a guest can move from a layout with no registers, but not back to it" {
+  var empty = Bank.new(Layout.new([]))
+  expect empty.read(0, 4) fails :unmapped
+
+  after = moved(empty, bank_of([Field { ..mode, width: 2, reset: 0 }], size: 4))
+  expect read(after, 0) == 0
+  expect_refusal(sent(after), empty, ["r"], :missing)
 }
 
 test "a refused restore lists every mismatch, and changes nothing" {
