@@ -261,7 +261,7 @@ inline fn SavedField.difference_from(self, register: Placed, slot: Slot) -> Diff
   if slot.span.splits_no_byte(slot.span.place(@spent)) { none } else { :damaged }
 }
 
-// Adds the fields that weren't saved and had to be, a word at a time.
+// Adds the fields that weren't saved and had to be.
 fn Findings.add_unsaved(edit self, layout: Layout) {
   claim identical(self, Findings { ..old self, mismatches: @mismatches })
   claim if @mismatches.is_empty() { (old @mismatches).is_empty() }
@@ -278,11 +278,9 @@ fn Findings.add_unsaved(edit self, layout: Layout) {
     }
 
     word = layout.words()[register.word]
-    shown = word.visible_reset() | layout.alias_bits(register.word, @state)
-    new_bits = shown & ~@seen_bits[register.word]
-    new_aliases = word.aliased & ~@seen_bits[register.word]
-    prove new_bits == @new_bits(layout, register.word)
-    if new_bits == 0 and new_aliases == 0 { continue }
+    unseen = @unseen_bits(layout, register.word)
+    prove unseen.ones == @new_bits(layout, register.word)
+    if unseen.ones == 0 and unseen.aliases == 0 { continue }
     spec was_empty = unsaved.is_empty()
     for next in register.first_slot..register.end_slot {
       invariant if @has_size_for(layout) {
@@ -293,14 +291,7 @@ fn Findings.add_unsaved(edit self, layout: Layout) {
       }
 
       slot = word.slots[next]
-      difference = if slot.span.mask & new_bits != 0 {
-        Difference.new_bits
-      } else if slot.span.mask & new_aliases != 0 and @has_key_undone_by(slot, layout) {
-        Difference.new_unlock
-      } else {
-        continue
-      }
-
+      difference = @unsaved_difference(layout, slot, unseen) else continue
       name = path_of(register.name, slot.name)
       unsaved.push((register.word, Mismatch { name, difference }))
     }
@@ -310,8 +301,35 @@ fn Findings.add_unsaved(edit self, layout: Layout) {
     }
   }
 
+  // Hosts get these a word at a time, in the order that the words were first described. The search
+  // goes by register, since a path needs the register's name, and one word's registers needn't be
+  // described together. The sort is stable, so a word's fields stay in their described order.
   unsaved.sort_by_int(((word, _)) => word)
   for (_, mismatch) in take unsaved { @mismatches.push(mismatch) }
+}
+
+// The bits of a word that could stop a move, among the fields that the snapshot lacks.
+data UnseenBits {
+  ones: u64,     // Those that would show the guest a one.
+  aliases: u64,  // Those that belong to an alias.
+}
+
+inline fn Findings.unseen_bits(self, layout: Layout, index: Size) -> UnseenBits {
+  word = layout.words()[index]
+  shown = word.visible_reset() | layout.alias_bits(index, @state)
+  UnseenBits { ones: shown & ~@seen_bits[index], aliases: word.aliased & ~@seen_bits[index] }
+}
+
+// A field had to be saved if it would show the guest a one, or give it a new way to undo a lock.
+inline fn Findings.unsaved_difference(
+  self,
+  layout: Layout,
+  slot: Slot,
+  unseen: UnseenBits,
+) -> Difference? {
+  if slot.span.mask & unseen.ones != 0 { return :new_bits }
+  is_new_alias = slot.span.mask & unseen.aliases != 0
+  if is_new_alias and @has_key_undone_by(slot, layout) { :new_unlock } else { none }
 }
 
 // Whether a field is an unlocking alias whose target was saved.
