@@ -135,14 +135,6 @@ fn Tables.source(self, path: Str, alias: Slot) -> FieldId? {
   if is_fit { field } else { none }
 }
 
-// The path of the key that guards a field. An alias has its target's.
-fn Tables.key_path(self, slot: Slot) -> Str? {
-  claim result == @key_of(slot)
-
-  alias = slot.alias else return try slot.locked_by
-  try @slot(try @field(alias.target)).locked_by
-}
-
 // A word with no alias has no links. In any other, the fields that could share a value with an
 // alias have them too, so that a write can take them all in order.
 fn Tables.compile_links(self, index: Size) -> List<Link> {
