@@ -90,36 +90,36 @@ fn alias_flaw(field: Field) -> Flaw? {
 fn Tables.check_aliases(self) fails InvalidLayout {
   claim if succeeds and own_all_slots(@registers, @words) {
     every word in @words {
-      every slot in word.slots { @has_sources(slot) }
+      every slot in word.slots { @has_valid_target_and_mask(slot) }
     }
   }
 
   for done, register in @registers {
     invariant every earlier in @registers[..done] {
       every at in earlier.first_slot..earlier.end_slot {
-        @has_sources(@words[earlier.word].slots[at])
+        @has_valid_target_and_mask(@words[earlier.word].slots[at])
       }
     }
 
     for next in register.first_slot..register.end_slot {
       invariant every at in register.first_slot..next {
-        @has_sources(@words[register.word].slots[at])
+        @has_valid_target_and_mask(@words[register.word].slots[at])
       }
 
       slot = @words[register.word].slots[next]
-      if @source_flaw(slot) is some(flaw) {
+      if @target_or_mask_flaw(slot) is some(flaw) {
         fail InvalidLayout { name: path_of(register.name, slot.name), flaw }
       }
     }
   }
 }
 
-fn Tables.source_flaw(self, slot: Slot) -> Flaw? {
-  claim (result is none) == @has_sources(slot)
+fn Tables.target_or_mask_flaw(self, slot: Slot) -> Flaw? {
+  claim (result is none) == @has_valid_target_and_mask(slot)
 
   alias = try slot.alias
-  target = @source(alias.target, slot) else return :bad_target
-  if alias.mask is some(path) and @source(path, slot) is none { return :bad_mask }
+  target = @find_target_or_mask(alias.target, slot) else return :bad_target
+  if alias.mask is some(path) and @find_target_or_mask(path, slot) is none { return :bad_mask }
 
   // Otherwise the alias would be a way around its target's access.
   is_fixed = target.access is :read_only | :constant | :write_once
@@ -127,7 +127,7 @@ fn Tables.source_flaw(self, slot: Slot) -> Flaw? {
 }
 
 // Finds a field, if it can be this alias's target or mask.
-fn Tables.source(self, path: Str, alias: Slot) -> FieldId? {
+fn Tables.find_target_or_mask(self, path: Str, alias: Slot) -> FieldId? {
   field = try @field(path)
   is_fit = field.access is not (:hidden | :reserved)
     and @slot(field).alias is none
@@ -139,7 +139,9 @@ fn Tables.source(self, path: Str, alias: Slot) -> FieldId? {
 // alias have them too, so that a write can take them all in order.
 fn Tables.compile_links(self, index: Size) -> List<Link> {
   claim result.all(link => @has(link.target) and @has(link.mask))
-  claim if every slot in @words[index].slots { @has_sources(slot) } { @are_links_of(index, result) }
+  claim if every slot in @words[index].slots { @has_valid_target_and_mask(slot) } {
+    @are_links_of(index, result)
+  }
 
   word = @words[index]
   var found = List<Link>()
@@ -147,7 +149,7 @@ fn Tables.compile_links(self, index: Size) -> List<Link> {
   for at in 0..word.slots.size {
     invariant every link in found { @is_link(index, link) }
     invariant every earlier in 0..at {
-      if @has_sources(word.slots[earlier]) and needs_link(word.slots[earlier]) {
+      if @has_valid_target_and_mask(word.slots[earlier]) and needs_link(word.slots[earlier]) {
         any link in found { link.field.slot == earlier }
       }
     }
@@ -161,7 +163,8 @@ fn Tables.compile_links(self, index: Size) -> List<Link> {
 
 fn Tables.link_of(self, index: Size, at: Size) -> Link? {
   claim if result is some(link) { @is_link(index, link) and link.field.slot == at }
-  claim if @has_sources(@words[index].slots[at]) and needs_link(@words[index].slots[at]) {
+  claim if @has_valid_target_and_mask(@words[index].slots[at])
+      and needs_link(@words[index].slots[at]) {
     result is not none
   }
 

@@ -81,7 +81,7 @@ pub type Layout { tables: Frozen<Tables>, links: Frozen<List<List<Link>>> }
   claim state.shares_no_bits(@tables.words)
   claim state.is_reset(@tables.reset_state, @tables.words)
   claim every word in @tables.words {
-    every slot in word.slots { @tables.has_sources(slot) }
+    every slot in word.slots { @tables.has_valid_target_and_mask(slot) }
   }
   claim @links.size == @tables.words.size
   claim every index, own in @links { @tables.are_links_of(index, own) }

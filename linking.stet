@@ -2,18 +2,18 @@
 part of layout
 
 // Whether a field isn't an alias, or its target and any mask are fields that it may use.
-spec fn Tables.has_sources(self, slot: Slot) -> Bool {
+spec fn Tables.has_valid_target_and_mask(self, slot: Slot) -> Bool {
   opaque
 
   alias = slot.alias else return true
   target = @find(alias.target) else return false
   mask = @find(alias.mask else alias.target) else return false
-  @is_source(target, slot)
-    and @is_source(mask, slot)
+  @can_be_target_or_mask(target, slot)
+    and @can_be_target_or_mask(mask, slot)
     and (slot.access is :read_only or target.access is not (:read_only | :constant | :write_once))
 }
 
-spec fn Tables.is_source(self, field: FieldId, alias: Slot) -> Bool {
+spec fn Tables.can_be_target_or_mask(self, field: FieldId, alias: Slot) -> Bool {
   @has(field)
     and field.access is not (:hidden | :reserved)
     and @words[field.word].slots[field.slot].alias is none
@@ -152,8 +152,8 @@ spec fn Tables.is_sound(self, index: Int, link: Link) -> Bool {
   Link { field, target, mask } = link
   @has(field)
     and field.word == index
-    and @is_source(target, @words[field.word].slots[field.slot])
-    and @is_source(mask, @words[field.word].slots[field.slot])
+    and @can_be_target_or_mask(target, @words[field.word].slots[field.slot])
+    and @can_be_target_or_mask(mask, @words[field.word].slots[field.slot])
     and (not field.access.is_rewritable()
       or target.access.is_rewritable()
       or target.access is :clear_on_read)
@@ -167,7 +167,7 @@ proof fn links_are_sound(layout: Layout, index: Size) {
   claim every link in layout.links_in(index) { layout.tables.is_sound(index, link) } by {
     prove layout.tables.is_link(index, link)
     own = layout.words()[index].slots[link.field.slot]
-    prove layout.tables.has_sources(own)
+    prove layout.tables.has_valid_target_and_mask(own)
   }
 }
 
@@ -200,7 +200,7 @@ internal proof fn shows_alias(layout: Layout, index: Size, at: Size, state: [u64
     links.shows_just(own, state, mask, slot.span.place(value))
     prove word.aliased != 0
     prove any link in own { link.field.slot == at }
-    unfold layout.tables.has_sources(slot)
+    unfold layout.tables.has_valid_target_and_mask(slot)
     if layout.find(alias.target) is some(target) {
       fits_in(target.span, state.get(target.word) else 0)
     }
@@ -438,22 +438,23 @@ internal proof fn links_alike(
 }
 
 // Whether a path leads to a field that isn't hidden or an alias.
-internal spec fn Layout.has_source_at(self, path: Str) -> Bool {
+internal spec fn Layout.shows_own_value_at(self, path: Str) -> Bool {
   @find(path) is some(field)
     and field.access is not :hidden
     and @words()[field.word].slots[field.slot].alias is none
 }
 
-internal proof fn names_sources(layout: Layout, index: Size, at: Size) {
+internal proof fn finds_target_and_mask(layout: Layout, index: Size, at: Size) {
   require index < layout.words().size, at < layout.words()[index].slots.size
 
   spec slot = layout.words()[index].slots[at]
 
   claim if slot.alias is some(alias) {
-    layout.has_source_at(alias.target) and layout.has_source_at(alias.mask else alias.target)
+    layout.shows_own_value_at(alias.target)
+      and layout.shows_own_value_at(alias.mask else alias.target)
   }
 
-  unfold layout.tables.has_sources(slot)
+  unfold layout.tables.has_valid_target_and_mask(slot)
 }
 
 // Whether a path has the names of a register and one of its fields.

@@ -84,7 +84,7 @@ internal proof fn goes_by_key(layout: Layout, index: Size, at: Size, state: [u64
   spec slot = layout.words()[index].slots[at]
 
   claim if slot.locked_by is some(key) {
-    layout.has_source_at(key)
+    layout.shows_own_value_at(key)
       and layout.is_locked(slot, state) == (layout.value_at(key, state) != 0)
   }
 

@@ -204,7 +204,7 @@ proof fn adds_no_fields(source: Bank, saved: Snapshot, target: Bank) {
 
   prove every register in target.layout.registers() {
     every at in register.first_slot..register.end_slot {
-      if snapshot.has_source(saved.registers, target.layout, target.state, register.word, at) {
+      if snapshot.has_saved_state(saved.registers, target.layout, target.state, register.word, at) {
         source.has_twin_of(target, register, at)
       }
     }
@@ -271,8 +271,8 @@ proof fn aliases_agree(a: Bank, word: Size, at: Size, b: Bank, twin_word: Size, 
 
   claim a.layout.alias_value(slot, a.state) == b.layout.alias_value(twin, b.state)
 
-  layout.names_sources(a.layout, word, at)
-  layout.names_sources(b.layout, twin_word, twin_at)
+  layout.finds_target_and_mask(a.layout, word, at)
+  layout.finds_target_and_mask(b.layout, twin_word, twin_at)
 
   // The target and the mask each have the same value in both banks, or are zero in both.
   if slot.alias is some(alias) {
@@ -285,7 +285,7 @@ proof fn aliases_agree(a: Bank, word: Size, at: Size, b: Bank, twin_word: Size, 
 
 // A field that isn't hidden or zero has the same value at the same path in the other bank.
 proof fn keeps_value(a: Bank, b: Bank, path: Str) {
-  require a.adds_nothing_to(b), a.layout.has_source_at(path)
+  require a.adds_nothing_to(b), a.layout.shows_own_value_at(path)
 
   spec value = a.layout.value_at(path, a.state)
 
@@ -342,7 +342,7 @@ proof fn keeps_one_way(source: Bank, saved: Snapshot, target: Bank, path: Str) {
     }
   } by {
     unfold saved.has_key_undone_by(target.layout, slot)
-    prove snapshot.has_source(saved.registers, target.layout, target.state, index, at)
+    prove snapshot.has_saved_state(saved.registers, target.layout, target.state, index, at)
   }
 }
 
@@ -533,7 +533,7 @@ proof fn loads_one(
   )
   prove saved.registers[index].is_saved_from(source.layout, source.state, from)
   leaves_out_unused(source, from.word, at)
-  is_loaded = snapshot.has_source(saved.registers, target, state, to.word, twin_at)
+  is_loaded = snapshot.has_saved_state(saved.registers, target, state, to.word, twin_at)
   prove is_loaded
     == any field in saved.registers[index].fields { field.is_in(target, state, to, twin_at) }
   prove if needs_saving(source.layout, source.state, from.word, at) { is_loaded }
@@ -565,7 +565,7 @@ proof fn names_or_leaves_blank(
   compile_alike(own, slot, registers[index], registers[index].fields[nth])
   prove saved.registers[index].is_saved_from(source.layout, source.state, from)
   leaves_out_unused(source, from.word, at)
-  layout.names_sources(source.layout, from.word, at)
+  layout.finds_target_and_mask(source.layout, from.word, at)
   prove every state: List<u64> {
     if saved.is_loaded_in(target, state) {
       target.alias_value(slot, state) == source.layout.alias_value(own, source.state)
@@ -606,7 +606,7 @@ proof fn names_unlocking(
   if saved.has_key_undone_by(target, slot) and own.alias is some(alias) {
     unfold target.undone_key(slot)
     unfold source.layout.undone_key(own)
-    layout.names_sources(source.layout, from.word, at)
+    layout.finds_target_and_mask(source.layout, from.word, at)
     find_alike(source.layout, target, registers, alias.target)
     have_same_keys(target, source.layout, registers, alias.target)
     saves_path(source, saved, alias.target)
@@ -666,7 +666,7 @@ proof fn copies_value(
   registers: [Register],
   path: Str,
 ) {
-  require source.is_copied_in(target, state), source.layout.has_source_at(path)
+  require source.is_copied_in(target, state), source.layout.shows_own_value_at(path)
   require state.size == target.reset_state().size
   require source.layout.is_compiled_from(registers), target.is_compiled_from(registers)
 

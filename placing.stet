@@ -143,7 +143,7 @@ internal proof fn follows_paths(bank: Bank, id: FieldId, register: Register, fie
 
   slot = bank.layout.words()[id.word].slots[id.slot]
   unfold is_slot_for(slot, register, field)
-  layout.names_sources(bank.layout, id.word, id.slot)
+  layout.finds_target_and_mask(bank.layout, id.word, id.slot)
   if field.alias_of is some(path) {
     target = bank.layout.find(path) else never
     mask = bank.layout.find(field.masked_by else path) else never

@@ -182,25 +182,26 @@ fn are_valid_fields(fields: [Field], bit_count: Int) -> Bool {
 }
 
 fn are_valid_aliases(registers: [Register]) -> Bool {
-  var sources = Map<Text, Field>()
+  var candidates = Map<Text, Field>()
   for owner in registers {
     for own in owner.fields {
       if own.alias_of is none and own.access is not (:hidden | :reserved) {
-        sources["{owner.name}.{own.name}"] = own
+        candidates["{owner.name}.{own.name}"] = own
       }
     }
   }
 
-  registers.all(owner => owner.fields.all(own => is_valid_alias(own, sources)))
+  registers.all(owner => owner.fields.all(own => is_valid_alias(own, candidates)))
 }
 
-fn is_valid_alias(own: Field, sources: Map<Text, Field>) -> Bool {
+// `candidates` has the fields that can be a target or a mask, by their paths.
+fn is_valid_alias(own: Field, candidates: Map<Text, Field>) -> Bool {
   path = own.alias_of else return own.masked_by is none
-  target = sources.get(path) else return false
+  target = candidates.get(path) else return false
   if target.width != own.width { return false }
   if own.reset != 0 or own.allowed is not :any or own.locked_by is not none { return false }
   match own.access {
-    :read_only => own.masked_by.map(mask => sources.get(mask)?.width == own.width) else true
+    :read_only => own.masked_by.map(mask => candidates.get(mask)?.width == own.width) else true
     :read_write | :write_one_to_set | :write_one_to_clear =>
       own.masked_by is none and target.access is not (:read_only | :constant | :write_once)
     else => false

@@ -87,22 +87,22 @@ pub fn sample_aliased_registers(edit rng: Rng) -> List<Register> {
 
 // Turns fields into aliases, apart from locks' keys and a few that serve as targets and masks.
 fn add_aliases(edit rng: Rng, edit registers: [Register]) {
-  var sources = List<(Text, Field)>(), keys = Set<Text>()
+  var candidates = List<(Text, Field)>(), keys = Set<Text>()
   for register in registers {
     for field in register.fields {
       if field.locked_by is some(key) { _ = keys.add(key) }
       if field.access is not (:hidden | :reserved) {
-        sources.push(("{register.name}.{field.name}", field))
+        candidates.push(("{register.name}.{field.name}", field))
       }
     }
   }
 
-  sources = rng.sample(sources, min(sources.size, rng.between(1, 6)))
+  candidates = rng.sample(candidates, min(candidates.size, rng.between(1, 6)))
   for edit register in registers {
     for edit field in register.fields {
       path = "{register.name}.{field.name}"
-      if keys.has(path) or sources.any(source => source.0 == path) or rng.chance(0.4) { continue }
-      fitting = sources.filter(source => source.1.width == field.width)
+      if keys.has(path) or candidates.any(other => other.0 == path) or rng.chance(0.4) { continue }
+      fitting = candidates.filter(other => other.1.width == field.width)
       (alias_of, target) = rng.choice(fitting) else continue
       access = if target.access is :read_only | :constant | :write_once {
         Access.read_only
