@@ -60,11 +60,11 @@ internal fn Layout.links_forbid(self, index: Size, state: [u64], touched: u64, d
 
 // If a field is an unlocking alias, returns its target. That's a write-one-to-set key, whose lock
 // the guest couldn't undo without such an alias.
-internal fn Layout.key_undone_by(self, slot: Slot) -> FieldId? {
-  claim result == @undone_key(slot)
+internal fn Layout.unlocking_target(self, slot: Slot) -> FieldId? {
+  claim result == @unlocking_target_spec(slot)
   claim if result is some(key) { @has(key) }
 
-  proof unfold @undone_key(slot)
+  proof unfold @unlocking_target_spec(slot)
   proof unfold are_keys_of(@tables.key_paths, @tables.words)
   alias = try slot.alias
   if slot.access is not (:read_write | :write_one_to_clear) { return none }

@@ -10,7 +10,7 @@ fn must_save(layout: Layout, state: [u64], word: Size, at: Size) -> Bool {
 
   proof unfold needs_saving(layout, state, word, at)
   if must_save_for_itself(layout, state, word, at) { return true }
-  key = layout.key_undone_by(layout.words()[word].slots[at]) else return false
+  key = layout.unlocking_target(layout.words()[word].slots[at]) else return false
   must_save_for_itself(layout, state, key.word, key.slot)
 }
 

@@ -67,7 +67,7 @@ fn Findings.new(layout: Layout) -> Findings {
     and result.is_clean(layout)
     and not result.seen_registers.has(true)
   claim every index, word in layout.words() {
-    every at, _ in word.slots { result.has_left(layout, index, at) }
+    every at, _ in word.slots { result.has_yet_to_see(layout, index, at) }
   }
 
   proof starts_at_reset(layout)
@@ -147,7 +147,7 @@ fn Findings.compare_fields(edit self, fields: [SavedField], register: Placed, la
   spec is_valid = (old self).has_size_for(layout) and layout.registers().has(register)
   spec is_fit = is_valid
     and (old self).is_clean(layout)
-    and (old self).has_left_all(register, layout)
+    and (old self).has_yet_to_see_all(register, layout)
     and all_suit(fields, register, layout)
 
   claim @seen_registers == old @seen_registers
@@ -198,16 +198,16 @@ inline fn Findings.take_field(
     and layout.slot_at(register.word, at)?.name == field.name
 
   claim @mismatches == old @mismatches and @seen_registers == old @seen_registers
-  claim if is_valid and (old self).has_left(layout, register.word, at) {
+  claim if is_valid and (old self).has_yet_to_see(layout, register.word, at) {
     (result is none)
       == (layout.slot_at(register.word, at) is some(slot) and field.suits(register, slot))
   }
 
   claim if (old self).has_size_for(layout) { @has_size_for(layout) }
   claim if is_valid and result is none {
-    (old self).has_left(layout, register.word, at)
+    (old self).has_yet_to_see(layout, register.word, at)
       and @has_seen(layout, register.word, at)
-      and not @has_left(layout, register.word, at)
+      and not @has_yet_to_see(layout, register.word, at)
       and field.is_in(layout, @state, register, at)
   }
 
@@ -220,7 +220,7 @@ inline fn Findings.take_field(
   }
 
   slot = layout.words()[register.word].slots[at]
-  proof if is_valid { is_seen_or_left(self, layout, register.word, at) }
+  proof if is_valid { goes_by_seen_bits(self, layout, register.word, at) }
   if not @tick_off(register.word, slot.span.mask) { return :damaged }
   if field.difference_from(register, slot) is some(difference) { return difference }
   proof if is_valid { unfold field.suits(register, slot) }
@@ -329,12 +329,12 @@ inline fn Findings.unsaved_difference(
 ) -> Difference? {
   if slot.span.mask & unseen.ones != 0 { return :new_bits }
   is_new_alias = slot.span.mask & unseen.aliases != 0
-  if is_new_alias and @has_key_undone_by(slot, layout) { :new_unlock } else { none }
+  if is_new_alias and @has_seen_unlocking_target(layout, slot) { :new_unlock } else { none }
 }
 
 // Whether a field is an unlocking alias whose target was saved.
-inline fn Findings.has_key_undone_by(self, slot: Slot, layout: Layout) -> Bool {
-  layout.key_undone_by(slot) is some(key) and @seen_bits[key.word] & key.span.mask != 0
+inline fn Findings.has_seen_unlocking_target(self, layout: Layout, slot: Slot) -> Bool {
+  layout.unlocking_target(slot) is some(key) and @seen_bits[key.word] & key.span.mask != 0
 }
 
 inline fn store_field(

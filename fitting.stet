@@ -23,7 +23,7 @@ internal spec fn Snapshot.fits(self, layout: Layout) -> Bool {
 }
 
 internal spec fn Snapshot.can_omit(self, layout: Layout, slot: Slot) -> Bool {
-  @leaves_blank(layout, slot) and not @has_key_undone_by(layout, slot)
+  @leaves_blank(layout, slot) and not @has_unlocking_target_spec(layout, slot)
 }
 
 // Whether a field would read as zero if it weren't saved. For an alias, that depends on what is.
@@ -49,8 +49,8 @@ internal spec fn all_suit(fields: [SavedField], register: Placed, layout: Layout
   }
 }
 
-spec fn Findings.has_left_all(self, register: Placed, layout: Layout) -> Bool {
-  every at in register.first_slot..register.end_slot { @has_left(layout, register.word, at) }
+spec fn Findings.has_yet_to_see_all(self, register: Placed, layout: Layout) -> Bool {
+  every at in register.first_slot..register.end_slot { @has_yet_to_see(layout, register.word, at) }
 }
 
 // The next register of a snapshot that fits is one that hasn't been met.
@@ -66,7 +66,7 @@ proof fn next_register_fits(findings: Findings, snapshot: Snapshot, done: Size, 
     if register.name == saved.name {
       saved.is_at(register)
         and all_suit(saved.fields, register, layout)
-        and findings.has_left_all(register, layout)
+        and findings.has_yet_to_see_all(register, layout)
     }
   }
 }
@@ -81,13 +81,13 @@ proof fn next_field_fits(
   layout: Layout,
 ) {
   require layout.registers().has(register), all_suit(fields, register, layout), done < fields.size
-  require before.has_left_all(register, layout),
+  require before.has_yet_to_see_all(register, layout),
     findings.has_added(before, fields[..done], register, layout)
 
   claim any slot in layout.slots_of(register) { slot.name == fields[done].name }
   claim every at in register.first_slot..register.end_slot {
     if layout.slot_at(register.word, at) is some(slot) and slot.name == fields[done].name {
-      fields[done].suits(register, slot) and findings.has_left(layout, register.word, at)
+      fields[done].suits(register, slot) and findings.has_yet_to_see(layout, register.word, at)
     }
   }
 }
@@ -108,7 +108,7 @@ proof fn lacks_nothing(findings: Findings, snapshot: Snapshot, layout: Layout) {
     prove snapshot.can_omit(layout, slot) or snapshot.names(register, slot)
 
     if snapshot.names(register, slot) { sees_named(findings, snapshot, layout, register, at) }
-    is_seen_or_left(findings, layout, register.word, at)
+    goes_by_seen_bits(findings, layout, register.word, at)
     shows_new_bits(findings, layout, register.word, at)
     finds_new_unlock(findings, snapshot, layout, register.word, at)
   }

@@ -78,8 +78,8 @@ internal spec fn Layout.can_clear_by_alias(self, path: Str) -> Bool {
   }
 }
 
-// The target of an unlocking alias. It's none for any other field.
-internal spec fn Layout.undone_key(self, slot: Slot) -> FieldId? {
+// What `unlocking_target` returns: the target of an unlocking alias, and none for any other field.
+internal spec fn Layout.unlocking_target_spec(self, slot: Slot) -> FieldId? {
   opaque
 
   claim if result is some(key) { @has(key) and slot.alias is not none }

@@ -341,7 +341,7 @@ proof fn keeps_one_way(source: Bank, saved: Snapshot, target: Bank, path: Str) {
       }
     }
   } by {
-    unfold saved.has_key_undone_by(target.layout, slot)
+    unfold saved.has_unlocking_target_spec(target.layout, slot)
     prove snapshot.has_saved_state(saved.registers, target.layout, target.state, index, at)
   }
 }
@@ -596,22 +596,22 @@ proof fn names_unlocking(
   spec to = target.registers()[index]
   spec slot = target.words()[to.word].slots[to.first_slot + nth]
 
-  claim if saved.has_key_undone_by(target, slot) { saved.names(to, slot) }
+  claim if saved.has_unlocking_target_spec(target, slot) { saved.names(to, slot) }
 
   from = source.layout.registers()[index]
   at = from.first_slot + nth
   own = source.layout.words()[from.word].slots[at]
   compile_alike(own, slot, registers[index], registers[index].fields[nth])
-  unfold saved.has_key_undone_by(target, slot)
-  if saved.has_key_undone_by(target, slot) and own.alias is some(alias) {
-    unfold target.undone_key(slot)
-    unfold source.layout.undone_key(own)
+  unfold saved.has_unlocking_target_spec(target, slot)
+  if saved.has_unlocking_target_spec(target, slot) and own.alias is some(alias) {
+    unfold target.unlocking_target_spec(slot)
+    unfold source.layout.unlocking_target_spec(own)
     layout.finds_target_and_mask(source.layout, from.word, at)
     find_alike(source.layout, target, registers, alias.target)
     have_same_keys(target, source.layout, registers, alias.target)
     saves_path(source, saved, alias.target)
     key = source.layout.find(alias.target) else never
-    prove source.layout.undone_key(own) == key
+    prove source.layout.unlocking_target_spec(own) == key
     unfold needs_saving(source.layout, source.state, key.word, key.slot)
     unfold needs_saving(source.layout, source.state, from.word, at)
     prove needs_saving(source.layout, source.state, from.word, at)

@@ -30,7 +30,7 @@ internal spec fn needs_saving(layout: Layout, state: [u64], word: Int, at: Int) 
 
   needs_saving_for_itself(layout, state, word, at)
     or (layout.slot_at(word, at) is some(slot)
-      and layout.undone_key(slot) is some(key)
+      and layout.unlocking_target_spec(slot) is some(key)
       and needs_saving_for_itself(layout, state, key.word, key.slot))
 }
 
@@ -145,16 +145,18 @@ internal spec fn Snapshot.is_restored_in(self, layout: Layout, state: [u64]) -> 
   @is_loaded_in(layout, state) and every index, word in layout.words() {
     every at, slot in word.slots {
       has_saved_state(@registers, layout, state, index, at)
-        or (is_unused_in(layout, state, index, at) and not @has_key_undone_by(layout, slot))
+        or (is_unused_in(layout, state, index, at) and not @has_unlocking_target_spec(layout, slot))
     }
   }
 }
 
 // Whether a field is one of the layout's unlocking aliases, and its target was saved.
-internal spec fn Snapshot.has_key_undone_by(self, layout: Layout, slot: Slot) -> Bool {
+internal spec fn Snapshot.has_unlocking_target_spec(self, layout: Layout, slot: Slot) -> Bool {
   opaque
 
-  layout.undone_key(slot) is not none and slot.alias is some(alias) and @has_path(alias.target)
+  layout.unlocking_target_spec(slot) is not none
+    and slot.alias is some(alias)
+    and @has_path(alias.target)
 }
 
 internal spec fn Snapshot.has_path(self, path: Str) -> Bool {
@@ -217,8 +219,8 @@ spec fn Findings.has_seen(self, layout: Layout, word: Int, at: Int) -> Bool {
     and @seen_bits[word] & slot.span.mask == slot.span.mask
 }
 
-// Whether a field hasn't been met, and is as a reset leaves it.
-spec fn Findings.has_left(self, layout: Layout, word: Int, at: Int) -> Bool {
+// Whether a field hasn't been seen yet, and is as a reset leaves it.
+spec fn Findings.has_yet_to_see(self, layout: Layout, word: Int, at: Int) -> Bool {
   opaque
 
   layout.slot_at(word, at) is some(slot)
@@ -229,13 +231,15 @@ spec fn Findings.has_left(self, layout: Layout, word: Int, at: Int) -> Bool {
 
 spec fn Findings.is_clean(self, layout: Layout) -> Bool {
   @mismatches.is_empty() and every index, word in layout.words() {
-    every at, _ in word.slots { @has_seen(layout, index, at) != @has_left(layout, index, at) }
+    every at, _ in word.slots {
+      @has_seen(layout, index, at) != @has_yet_to_see(layout, index, at)
+    }
   }
 }
 
 spec fn Findings.agrees_on(self, other: Findings, layout: Layout, word: Int, at: Int) -> Bool {
   @has_seen(layout, word, at) == other.has_seen(layout, word, at)
-    and @has_left(layout, word, at) == other.has_left(layout, word, at)
+    and @has_yet_to_see(layout, word, at) == other.has_yet_to_see(layout, word, at)
     and held(layout, @state, word, at) == held(layout, other.state, word, at)
 }
 
@@ -273,7 +277,7 @@ spec fn Findings.has_added(
     and every index, word in layout.words() {
       every at, _ in word.slots {
         @agrees_on(before, layout, index, at)
-          or (before.has_left(layout, index, at)
+          or (before.has_yet_to_see(layout, index, at)
             and register.word == index
             and any field in fields { field.is_in(layout, @state, register, at) })
       }
@@ -295,7 +299,7 @@ spec fn Findings.is_new_unlock(self, layout: Layout, index: Int, slot: Slot) -> 
   word = layout.words().get(index) else return false
   seen = @seen_bits.get(index) else return false
   slot.span.mask & (word.aliased & ~seen) != 0
-    and layout.undone_key(slot) is some(key)
+    and layout.unlocking_target_spec(slot) is some(key)
     and (@seen_bits.get(key.word) else 0) & key.span.mask != 0
 }
 
@@ -389,13 +393,15 @@ internal proof fn starts_at_reset(layout: Layout) {
   }
 }
 
-proof fn is_seen_or_left(findings: Findings, layout: Layout, word: Size, at: Size) {
+proof fn goes_by_seen_bits(findings: Findings, layout: Layout, word: Size, at: Size) {
   require findings.has_size_for(layout), findings.is_clean(layout)
   require word < layout.words().size, at < layout.words()[word].slots.size
 
-  claim findings.has_left(layout, word, at)
+  claim findings.has_yet_to_see(layout, word, at)
     == (findings.seen_bits[word] & layout.words()[word].slots[at].span.mask == 0)
-  claim if findings.has_left(layout, word, at) { held(layout, findings.state, word, at).spent == 0 }
+  claim if findings.has_yet_to_see(layout, word, at) {
+    held(layout, findings.state, word, at).spent == 0
+  }
 
   unfold findings.has_seen(layout, word, at)
 }
@@ -410,7 +416,7 @@ proof fn ticks_off_one(before: Findings, after: Findings, layout: Layout, word: 
   require after.seen_bits == before.seen_bits.with_item_at(word, before.seen_bits[word] | mask)
   require keeps_other_fields(layout, before.state, after.state, word, at)
 
-  claim after.has_seen(layout, word, at) and not after.has_left(layout, word, at)
+  claim after.has_seen(layout, word, at) and not after.has_yet_to_see(layout, word, at)
 
   claim every index, own in layout.words() {
     every other, slot in own.slots {
@@ -434,10 +440,10 @@ proof fn is_restored(findings: Findings, snapshot: Snapshot, layout: Layout) {
 
   prove every index, word in layout.words() {
     every at, slot in word.slots {
-      if findings.has_left(layout, index, at) {
+      if findings.has_yet_to_see(layout, index, at) {
         slot.starts_blank()
           and layout.alias_value(slot, findings.state) == 0
-          and not snapshot.has_key_undone_by(layout, slot)
+          and not snapshot.has_unlocking_target_spec(layout, slot)
       }
     }
   } by {
@@ -461,14 +467,15 @@ proof fn finds_new_unlock(
   spec slot = word.slots[at]
 
   claim findings.is_new_unlock(layout, index, slot)
-    == (findings.has_left(layout, index, at) and snapshot.has_key_undone_by(layout, slot))
+    == (findings.has_yet_to_see(layout, index, at)
+      and snapshot.has_unlocking_target_spec(layout, slot))
 
   if slot.alias is some(alias) {
-    is_seen_or_left(findings, layout, index, at)
+    goes_by_seen_bits(findings, layout, index, at)
     unfold findings.has_seen(layout, index, at)
     has_either(word.aliased, 0, findings.seen_bits[index], slot.span.mask)
     prove (slot.span.mask & (word.aliased & ~findings.seen_bits[index]) != 0)
-      == findings.has_left(layout, index, at)
+      == findings.has_yet_to_see(layout, index, at)
     sees_path(findings, snapshot, layout, alias.target)
   }
 }
@@ -483,7 +490,7 @@ proof fn sees_path(findings: Findings, snapshot: Snapshot, layout: Layout, path:
   if layout.find(path) is some(field) {
     register = layout.register_at(path)
     slot = layout.words()[field.word].slots[field.slot]
-    is_seen_or_left(findings, layout, field.word, field.slot)
+    goes_by_seen_bits(findings, layout, field.word, field.slot)
 
     // A field is seen just if the snapshot names it.
     if snapshot.names(register, slot) {

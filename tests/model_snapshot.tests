@@ -18,7 +18,7 @@ fn saved_field(item: ModelField) -> SavedField {
 }
 
 // If a field is an unlocking alias, returns the index of its target.
-fn unlocked_key(model: Model, field: Field) -> Int? {
+fn plain_unlocking_target(model: Model, field: Field) -> Int? {
   path = try field.alias_of
   target = try model.fields.find_where(item => item.path == path)
   is_unlocking = field.access is :read_write | :write_one_to_clear
@@ -31,7 +31,7 @@ fn is_saved(model: Model, index: Int) -> Bool {
   ModelField { field, spent, .. } = model.fields[index]
   if field.access is :reserved { return false }
   if not field.is_optional or model.is_locked(field) { return true }
-  if unlocked_key(model, field) is some(key) and is_saved(model, key) { return true }
+  if plain_unlocking_target(model, field) is some(key) and is_saved(model, key) { return true }
   bits = model.value_of(index)
   would_be_missed = not spent.is_empty() or (field.access is not :hidden and bits.has(true))
   number_of(bits) != field.reset or would_be_missed
@@ -118,7 +118,8 @@ pub fn plain_mismatches(saved: Snapshot, model: Model) -> List<Mismatch> {
       if item.register.address / 8 != word or paths.has(item.path) { continue }
       if item.field.access is not :hidden and moved.value_of(index).has(true) {
         found.push(Mismatch { name: item.path, difference: :new_bits })
-      } else if unlocked_key(model, item.field) is some(key) and paths.has(model.fields[key].path) {
+      } else if plain_unlocking_target(model, item.field) is some(key)
+          and paths.has(model.fields[key].path) {
         found.push(Mismatch { name: item.path, difference: :new_unlock })
       }
     }
