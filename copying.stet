@@ -185,14 +185,14 @@ proof fn names_unlocking(
   spec to = target.registers()[index]
   spec slot = target.words()[to.word].slots[to.first_slot + nth]
 
-  claim if saved.has_unlocking_target_spec(target, slot) { saved.names(to, slot) }
+  claim if saved.has_unlocking_target(target, slot) { saved.names(to, slot) }
 
   from = source.layout.registers()[index]
   at = from.first_slot + nth
   own = source.layout.words()[from.word].slots[at]
   compile_alike(own, slot, registers[index], registers[index].fields[nth])
-  unfold saved.has_unlocking_target_spec(target, slot)
-  if saved.has_unlocking_target_spec(target, slot) and own.alias is some(alias) {
+  unfold saved.has_unlocking_target(target, slot)
+  if saved.has_unlocking_target(target, slot) and own.alias is some(alias) {
     unfold target.unlocking_target_spec(slot)
     unfold source.layout.unlocking_target_spec(own)
     layout.finds_target_and_mask(source.layout, from.word, at)

@@ -23,7 +23,7 @@ internal spec fn Snapshot.fits(self, layout: Layout) -> Bool {
 }
 
 internal spec fn Snapshot.can_omit(self, layout: Layout, slot: Slot) -> Bool {
-  @leaves_blank(layout, slot) and not @has_unlocking_target_spec(layout, slot)
+  @leaves_blank(layout, slot) and not @has_unlocking_target(layout, slot)
 }
 
 // Whether a field would read as zero if it weren't saved. For an alias, that depends on what is.

@@ -265,7 +265,7 @@ proof fn keeps_one_way(source: Bank, saved: Snapshot, target: Bank, path: Str) {
       }
     }
   } by {
-    unfold saved.has_unlocking_target_spec(target.layout, slot)
+    unfold saved.has_unlocking_target(target.layout, slot)
     prove snapshot.has_saved_state(saved.registers, target.layout, target.state, index, at)
   }
 }

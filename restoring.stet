@@ -145,13 +145,13 @@ internal spec fn Snapshot.is_restored_in(self, layout: Layout, state: [u64]) -> 
   @is_loaded_in(layout, state) and every index, word in layout.words() {
     every at, slot in word.slots {
       has_saved_state(@registers, layout, state, index, at)
-        or (is_unused_in(layout, state, index, at) and not @has_unlocking_target_spec(layout, slot))
+        or (is_unused_in(layout, state, index, at) and not @has_unlocking_target(layout, slot))
     }
   }
 }
 
 // Whether a field is one of the layout's unlocking aliases, and its target was saved.
-internal spec fn Snapshot.has_unlocking_target_spec(self, layout: Layout, slot: Slot) -> Bool {
+internal spec fn Snapshot.has_unlocking_target(self, layout: Layout, slot: Slot) -> Bool {
   opaque
 
   layout.unlocking_target_spec(slot) is not none
@@ -443,7 +443,7 @@ proof fn is_restored(findings: Findings, snapshot: Snapshot, layout: Layout) {
       if findings.has_yet_to_see(layout, index, at) {
         slot.starts_blank()
           and layout.alias_value(slot, findings.state) == 0
-          and not snapshot.has_unlocking_target_spec(layout, slot)
+          and not snapshot.has_unlocking_target(layout, slot)
       }
     }
   } by {
@@ -467,8 +467,7 @@ proof fn finds_new_unlock(
   spec slot = word.slots[at]
 
   claim findings.is_new_unlock(layout, index, slot)
-    == (findings.has_yet_to_see(layout, index, at)
-      and snapshot.has_unlocking_target_spec(layout, slot))
+    == (findings.has_yet_to_see(layout, index, at) and snapshot.has_unlocking_target(layout, slot))
 
   if slot.alias is some(alias) {
     goes_by_seen_bits(findings, layout, index, at)
