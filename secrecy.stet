@@ -49,11 +49,16 @@ internal spec fn Bank.write_effect(self, address: u64, size: Int, value: u64) ->
   index = try @layout.find_word(address)
   if not @is_mapped(address, size) { return none }
   if @touches_alias(address, size) { return @direct_effect(index, bytes.mask, bytes.place(value)) }
-  word = @layout.words()[index]
+  @own_effect(index, bytes.mask, bytes.place(value))
+}
+
+// The same, for a write that touches no alias.
+spec fn Bank.own_effect(self, index: Int, touched: u64, data: u64) -> Effect? {
+  word = try @layout.words().get(index)
   cell = @cell_at(index)
-  open = bytes.mask & ~(cell.spent | word.locks.locked_in(@state))
-  if word.refuses(cell.bits, bytes.mask, open, bytes.place(value)) { return none }
-  word.effect_of(cell, open, bytes.place(value))
+  open = touched & ~(cell.spent | @locked_in(index))
+  if word.refuses(cell.bits, touched, open, data) { return none }
+  word.effect_of(cell, open, data)
 }
 
 // All that an accepted write does.
@@ -67,16 +72,39 @@ internal spec fn Bank.has_written(
 ) -> Bool {
   bytes = Span.of_bytes(address, size) else return false
   index = before.layout.find_word(address) else return false
-  effect = before.write_effect(address, size, value) else return false
-  shown = bytes.extract(@visible_in(index))
-  if not before.touches_alias(address, size) {
-    return @has_replaced(before, index, effect.cell)
-      and outcome == before.outcome(index, shown, effect.events)
+  if before.write_effect(address, size, value) is none { return false }
+  if before.touches_alias(address, size) {
+    @has_written_with_aliases(before, index, bytes, bytes.place(value), outcome)
+  } else {
+    @has_written_own_bits(before, index, bytes, bytes.place(value), outcome)
   }
+}
 
-  data = bytes.place(value)
+spec fn Bank.has_written_own_bits(
+  self,
+  before: Bank,
+  index: Size,
+  bytes: Span,
+  data: u64,
+  outcome: Outcome,
+) -> Bool {
+  before.own_effect(index, bytes.mask, data) is some(effect)
+    and @has_replaced(before, index, effect.cell)
+    and outcome == before.outcome(index, bytes.extract(@visible_in(index)), effect.events)
+}
+
+spec fn Bank.has_written_with_aliases(
+  self,
+  before: Bank,
+  index: Size,
+  bytes: Span,
+  data: u64,
+  outcome: Outcome,
+) -> Bool {
+  word = before.layout.words().get(index) else return false
+  shown = bytes.extract(@visible_in(index))
   open = bytes.mask & ~(before.cell_at(index).spent | before.locked_in(index))
-  events = before.layout.words()[index].write_events(open, data)
+  events = word.write_events(open, data)
     | before.change_events(index, bytes, before.visible_in(index), @visible_in(index))
   identical(@layout, before.layout)
     and before.leaves_state(@state, index, bytes.mask, data)
