@@ -65,14 +65,6 @@ These are the ones that neither SPEC.md nor README.md gives.
 - An outcome has no events for any other layout's fields, so `triggered` returns false for them.
 
 ### Moves
-- To be restored, each saved register has to keep its name, address and size, and each saved field
-  its name, bits, access and lock. A constant has to keep its value, and any other value has to be
-  allowed. A hidden field may move or change its width.
-- A saved alias has to keep its target and mask, and a saved field can't become an alias or stop
-  being one. An alias that wasn't saved has to read zero after the move.
-- A field that wasn't saved starts at its reset value, which has to be zero unless it's hidden.
-- After a move, a write may be rejected that wasn't before. A guest that stores a value under a wider
-  limit can't move back while it holds that value.
 - The optional mark isn't saved.
 - An optional alias is unused while it shows zero, whatever its target holds and however that's
   marked. Its target's lock doesn't cause it to be saved.

@@ -1,7 +1,15 @@
 # guestregs
-Gives a virtual machine's control registers their read-only, write-to-clear and locking behavior.
-You describe the fields once, the package compiles them into masks, and each trapped access then
-takes a few bit operations. Add it with `stet add DIR vm/guestregs`, where DIR is this folder.
+This package gives a virtual machine's control registers their read-only, write-to-clear and locking
+behavior. It's for a hypervisor (the *host*) that has to let a virtual machine (the *guest*) use
+those registers, without letting it change the bits that the host owns or see the ones that it hides.
+
+You describe each register's fields once, and the package compiles them into a `Layout` of masks.
+Each guest then gets a `Bank`, which holds its values, and you pass that each read or write that you
+trap. An access takes a few bit operations. You can also save a bank, and restore it on another
+host.
+
+Add the package with `stet add DIR vm/guestregs`, where DIR is this folder. In this program, the
+host reports an error, and the guest reads it, clears it and then tries a forbidden mode:
 
 ```stet
 import vm/guestregs { Bank, Field, Layout, Register }
@@ -24,7 +32,7 @@ fn main() {
   var bank = Bank.new(layout)  // Each guest, or each virtual CPU, has its own.
   bank.set(error, 1)           // The host reports an error.
 
-  Console.print(bank.read(0x1000, 4).value.hex(8))  // 00000100
+  Console.print(bank.read(0x1000, 4).value.hex(8))
   if bank.write(0x1001, 1, 1).triggered(error) { Console.print("acknowledged") }
 
   // Catch the fault of any access that a guest chose, and pass it on to the guest.
@@ -32,7 +40,13 @@ fn main() {
 }
 ```
 
-demo/main.stet is a whole device, with a lock, a doorbell and a move to another host.
+It prints:
+
+```text
+00000100
+acknowledged
+the write contains a forbidden value
+```
 
 ## Describing registers
 Registers are little-endian. A register, like an access, has 1 to 8 bytes that don't cross a
@@ -51,15 +65,20 @@ in a field read as zero, and ignore writes.
 | `:hidden` | Shows zero | Is ignored | Yes |
 | `:reserved` | Shows zero | Is rejected, unless it's zero | No |
 
-The last four are the ones that the host owns. A field can also have:
+The last four are the ones that the host owns. A write-once byte that has taken its write is *used
+up*. A field can also have:
 - **`allowed`:** `:between(low, high)`, `:one_of([…])` or `:except([…])`, on a `:read_write` or
-  `:write_once` field. A write of any other value is rejected whole.
-- **`locked_by`:** the path of a field that isn't hidden or an alias, in any register. While that
-  isn't zero, this field ignores writes. Use a `:write_one_to_set` key, with no alias that can clear
-  it, for a lock that the guest can't undo, and a `:read_only` one for a lock that only the host
-  controls.
+  `:write_once` field. This is its *limit*, and a write of any other value is rejected whole, even
+  when the field is locked or used up. So a write to its neighbors has to offer it an allowed value,
+  or miss its bytes.
+- **`locked_by`:** the path of its *key*, such as "control.lock". That's a field in any register,
+  which isn't hidden or an alias. While the key isn't zero, this field ignores writes. Use a
+  `:write_one_to_set` key, with no alias that can clear it, for a lock that the guest can't undo,
+  and a `:read_only` one for a lock that only the host controls. A `:clear_on_read` key is undone by
+  a read. A `:reserved` key never locks, though a later release can make it a real key.
 - **`trigger`:** `:on_read`, `:on_write`, `:on_access`, `:on_change`, or `:on_one` for each one
-  that's written. A doorbell is a `:constant` with `:on_one`.
+  that's written. Such an access reports an *event* to the host. A doorbell is a `:constant` with
+  `:on_one`.
 
 ## Aliases
 A field with `alias_of` has no value of its own. It shows and writes that of its *target*, a field
@@ -98,6 +117,14 @@ fn main() {
 }
 ```
 
+It prints:
+
+```text
+2
+0
+4
+```
+
 - An alias has its own place, trigger and access, which is `:read_write`, `:write_one_to_set`,
   `:write_one_to_clear` or `:read_only`. Its target's limit and lock apply to it.
 - A `:read_only` alias can also be `masked_by` a field, and then shows the bits that both have.
@@ -105,59 +132,119 @@ fn main() {
 - If one write reaches a value through several fields, stores come first, from the lowest position
   up, then clears, then sets.
 - Only the fields that an access touches trigger events. So above, a write to `ack` has no event for
-  `active`, and the host has to `get` that again.
+  `active`, and the host has to `get` that again. A host that watches a field needs a trigger on
+  each alias that can write it.
 
-An alias is *unlocking* if it's `:read_write` or `:write_one_to_clear`, and its target is a
-`:write_one_to_set` field that's the key of any lock in that layout. A layout refuses a snapshot
-that has the key but not the alias, whatever the key's value, and even if another alias could
-already clear it. So a move can't give a saved key a new one.
+## Moving a guest to another host
+A *snapshot* is a bank's saved state. It names and describes each register and field that it holds,
+so it can be checked without the layout that it came from. In a *move*, one host saves a snapshot and
+sends its bytes, and another restores it into a bank of its own. That host may run an earlier or a
+later release of your device, with a different layout. If its layout can't take the whole state, the
+move is refused with a list of *mismatches*, and nothing changes.
 
-## Adding a field so that guests can still move back
-A layout refuses a snapshot that has a field which it lacks. So when a release adds a field, mark it
-as optional:
+```stet
+import bytes
+import vm/guestregs { Bank, Field, Layout, Register, Snapshot }
+
+type UnreadableSnapshot {}
+
+fn device(fields: [Field]) -> Bank {
+  Bank.new(Layout.new([Register { name: "control", address: 0, size: 4, fields }]))
+}
+
+fn main() {
+  mode = Field { name: "mode", bit: 0, width: 2, access: :read_write }
+  var bank = device([mode])
+  _ = bank.write(0, 4, 3)
+  sent = bytes.encode(bank.save())
+
+  // The other host decodes the snapshot, and the guest finds its register as it left it.
+  saved = bytes.try_decode<Snapshot>(sent) else fail UnreadableSnapshot {}
+  var other = device([mode])
+  other.restore(saved)
+  Console.print("mode is {other.read(0, 4).value}")
+
+  // A host that forbids this mode refuses the move.
+  var strict = device([Field { ..mode, allowed: :except([3]) }])
+  strict.restore(saved) catch refusal { Console.print("{refusal}") }
+}
+```
+
+It prints:
+
+```text
+mode is 3
+control.mode can't hold its saved value in this layout
+```
+
+A layout takes a snapshot on these terms:
+- Each saved register keeps its name, address and size.
+- Each saved field keeps its name, bits, access and lock, though a hidden one may have another
+  position or width. A constant keeps its value, and any other saved value has to be allowed.
+- A saved alias keeps its target and mask, and no saved field becomes an alias or stops being one.
+- A field that wasn't saved starts at its reset value. It has to read as zero, even if it's an
+  alias.
+- No saved key gains an *unlocking* alias. An alias is unlocking if it's `:read_write` or
+  `:write_one_to_clear`, and its target is a `:write_one_to_set` field that's the key of any lock in
+  that layout. A snapshot that has the key but not the alias is refused, whatever the key's value,
+  and even if another alias could already clear it.
+
+### Adding a field so that guests can still move back
+A layout refuses a snapshot that has a field which it lacks, so a new field would stop guests from
+moving back to an earlier release. To avoid that, mark it as optional:
 
 ```stet
 Field { name: "burst", bit: 8, width: 4, access: :read_write, is_optional: true }
 ```
 
-Apart from the cases below, `save` leaves out an optional field while it holds its reset value, even
-if it was changed and then put back. So a guest that isn't using the field can move to the earlier
-layout, on any host that runs a version of this package with aliases. While the field holds any
-other value, that move is refused. Only its state at that moment counts, so a guest that relies on
-the field can still lose it. An optional doorbell, for one, only stops a move while it's locked.
+`save` leaves out an optional field while it's *unused*: it holds its reset value, shows the guest
+no ones and has no used-up byte. That's so even if it was changed and then put back. The guest can
+then move to the earlier layout, on any host that runs a version of this package with aliases. While
+the field is saved, that move is refused. The mark doesn't affect accesses, events, ids or
+restoring.
 
 - **Give it the reset value zero,** unless it's hidden. A field that shows the guest a one is always
   saved, since the guest would miss it. Likewise, an optional alias is left out only while it shows
   zero, and a write-once field only until any write covers it, even with a zero.
-- **A locked field is saved,** even at its reset value, so that it can't arrive unlocked. While its
-  own lock's key isn't zero, the guest can't move to a layout that lacks it.
-- **An unlocking alias is saved whenever its key is,** so release the two together. An earlier
-  version of this package left out an optional one that showed zero, and such a snapshot is refused,
-  even by the same descriptions. To move that guest, have the earlier version save it from a layout
-  without the mark.
-- **Don't mark an alias whose target a later release will make a key,** if the alias can clear it.
-  It's left out while the target locks nothing, and the later layout then refuses the move.
 - **Put it in a register that the earlier layout has,** in bits that were free or reserved.
   Registers are always saved, so add a new one a release ahead, with no fields.
 - **Don't make it the key or the mask of an existing field.** That changes the existing field, and
   the move is refused.
-- **Keep a hidden field's reset value the same in later releases.** If the field was left out, it
-  takes the other host's.
+- **A locked field is saved,** even if it's unused, so that it can't arrive unlocked. While its own
+  lock's key isn't zero, the guest can't move to a layout that lacks it.
+- **An unlocking alias is saved whenever its key is,** so release the two together.
 
-A field that was left out isn't compared, since the snapshot says nothing of it. The other host
-treats it like any that wasn't saved, whatever its own marks. The mark doesn't affect accesses,
-events or ids.
+### Cautions about moves
+**A snapshot needs protecting.**
+- It includes the hidden fields, so keep it away from the guest.
+- It has no checksum, so your transport has to protect it. A damaged snapshot is restored if it
+  still fits the layout, even if the damage has cleared a lock.
 
-## What to watch for
-- A restore overwrites whatever the host set before it, locks included. A later reset uses the
-  receiving layout's reset values.
-- A host that watches a field needs a trigger on each alias that can write it.
-- A `:clear_on_read` key is undone by a read. A `:reserved` key never locks, though a later release
-  can make it a real key.
-- A field's limit rejects a write even when the field is locked or used up. So a write to its
-  neighbors has to offer it an allowed value, or miss its bytes.
+**An accepted move can still change how the device behaves.**
+- A restore overwrites whatever the host set before it, locks included.
+- Limits, triggers, reset values and reserved bits may differ between the hosts. So a write may be
+  rejected that wasn't before, and a later reset uses the receiving layout's reset values.
+- An optional field that was left out isn't compared, since the snapshot says nothing of it. On the
+  other host it may be missing, somewhere else, no longer read-only, or without a lock that hadn't
+  been set yet. If it's an alias, it may have another target, and if it's a key, it may gain an
+  unlocking alias.
+- Only an optional field's state at the moment of saving counts, so a guest that relies on the field
+  can still lose it. An optional doorbell, for one, only stops a move while it's locked.
+- A hidden field that was left out takes the other host's reset value, so keep that the same in
+  later releases.
 
-NOTES.md has the rest of the rules.
+**A guest may be unable to return.**
+- If it stores a value that only a wider limit allows, it can't move back while it holds that value.
+- Don't mark an alias as optional if it can clear a target that a later release will make a key.
+  It's left out while the target locks nothing, and the later layout then refuses the move.
+
+**Earlier versions of this package saved differently.**
+- The version before aliases can't decode this version's snapshots.
+- An earlier version's snapshot may have left out a locked optional field, which can then arrive
+  unlocked.
+- An earlier version left out an optional unlocking alias that showed zero, and such a snapshot is
+  refused, even by the same descriptions. To move that guest, have the earlier version save it from
+  a layout without the mark.
 
 ## Calls
 | Call | What it does |
@@ -168,11 +255,13 @@ NOTES.md has the rest of the rules.
 | `outcome.value` | What the guest read, or for a write, what it would read there next. |
 | `outcome.has_events()`, `triggered(field)`, `event_bits(field)` | Test for events, without allocating. `bank.events(outcome)` lists them. |
 | `bank.get(field)`, `bank.set(field, value)`, `bank.reset()` | The host's side, which locks don't stop. |
-| `bank.save()` | Returns a `Snapshot`, which `bytes.encode` can write. It includes the hidden fields, may leave out optional ones as described above, and has no checksum. The version before aliases can't decode it. |
+| `bank.save()` | Returns a `Snapshot`, which `bytes.encode` can write. |
 | `snapshot.mismatches(layout)` | Lists every reason why another host's layout can't take that state. |
 | `bank.restore(snapshot)` | Takes on all of the state, or fails with the mismatches and changes nothing. |
 
 A Bank is a plain value with one owner. If several virtual CPUs share one, keep it in a shared type.
+
+NOTES.md has the rules that must always hold, and the finer points that this page leaves out.
 
 ## Speed
 These were measured on one core of a 2.3 GHz x86-64 server, where a mispredicted branch costs 16 ns.
@@ -243,9 +332,8 @@ proved.stet. The numbers are those of the rules in NOTES.md.
 
 **For `save`:**
 - A snapshot has every register. The fields that it leaves out are exactly the reserved ones, and
-  the optional ones that are *unused* and whose own lock isn't set. A field is unused if it holds
-  its reset value, shows the guest no ones and has no used-up write-once bit. The one exception is
-  an unlocking alias, which is saved whenever its target is.
+  the optional ones that are unused and whose own lock isn't set. The one exception is an unlocking
+  alias, which is saved whenever its target is.
 - Any field that doesn't hold its reset value is saved with its value, optional or not (9).
 
 **For a move,** which saves, encodes, decodes and restores, between any two layouts (6):
@@ -265,14 +353,7 @@ proved.stet. The numbers are those of the rules in NOTES.md.
 - For any snapshot, `restore` succeeds exactly when `mismatches` is empty. Neither of those panics
   or runs forever, and nor does `save`.
 
-A move promises no more than that, so one that's accepted can still change how the device behaves:
-- An optional field that was left out isn't compared. On the other host it may be missing, no longer
-  read-only, or without a lock that hadn't been set yet. If it's hidden, it takes that host's reset
-  value, and if it's a key, it may gain an unlocking alias.
-- An earlier version's snapshot may have left out a locked optional field, which can then arrive
-  unlocked.
-- Limits, triggers, reset values and reserved bits may differ between the hosts.
-- A damaged snapshot is restored if it still fits the layout, even if the damage has cleared a lock.
+A move promises no more than that, as "Cautions about moves" explains.
 
 **For the host's calls:**
 - No call leaves a field with a value that it doesn't allow, or a constant with another value.
@@ -297,12 +378,14 @@ could be taken for each other by chance. The hash itself is only tested. Layouts
 still have different triggers, so `events` also panics on an event that it has no trigger for.
 
 ## What's only tested
+Tests check these things, and no proof covers them:
 - That `Layout.new` accepts every valid description, and refuses each bad one with the right flaw.
 - That an access which touches no register is rejected.
 - Which events an access triggers, with or without aliases, and how `events` and `triggered` report
   them.
-- That a move isn't refused when the layouts differ only in the ways that NOTES.md allows, and which
-  mismatches are listed when it is. That the list grows no faster than the snapshot and the layout.
+- That a move between different layouts isn't refused when it meets the terms above, and which
+  mismatches are listed when it doesn't.
+- That the list of mismatches grows no faster than the snapshot and the layout.
 - That a guest can move back to a layout that lacks the optional fields which were left out, and
   that the marks don't affect ids, events or restoring.
 - That a layout with no optional field saves the same bytes as before there were any (10).
@@ -314,3 +397,28 @@ altered at random. The layouts have up to 85 words of 8 bytes and 40 lock keys, 
 collide in the directory and share their records of used write-once bits. Those with aliases have up
 to 5 words, so that one write often reaches a value several times. Moves are also tried between
 random pairs of small layouts that differ in a few fields, locks and aliases.
+
+## Working on the package
+guestregs.stet lists what a host can import. The files of code have claims on their functions. The
+files of proofs have the definitions and lemmas for those claims, and add nothing to a build.
+
+| Subject | Code | Proofs |
+|-|-|-|
+| Descriptions and layouts | description.stet, layout.stet, directory.stet, slot.stet | filing.stet |
+| Locks | keys.stet, locks.stet | locking.stet |
+| Aliases | aliases.stet, links.stet | linking.stet, sharing.stet |
+| One word of 8 bytes | word.stet, masks.stet, span.stet, screen.stet, value_set.stet, triggers.stet | In the same files |
+| Accesses and the host's calls | bank.stet, state.stet | rules.stet, placing.stet, secrecy.stet |
+| Snapshots and moves | snapshot.stet, capture.stet, comparison.stet | restoring.stet, fitting.stet, saving.stet, moving.stet, copying.stet |
+| Laws about several calls | | proved.stet |
+
+Most of the tests are in tests/, where model.tests and model_snapshot.tests are the slow model.
+
+- `stet prove --thorough` proves the claims, and `stet test --thorough --scripts` runs the tests and
+  the programs on this page.
+- `stet run demo/main.stet` runs the demo, which is a whole device with a lock, a doorbell and a
+  move to another host.
+- `stet build bench/busy_host.stet -o tmp/busy_host && tmp/busy_host` times the busy host. With the
+  argument `ids`, it asks `outcome.triggered` in place of `bank.events`.
+- `stet build bench/main.stet -o tmp/bench && tmp/bench` times each kind of access, and then some
+  very large layouts. It needs about 4 GB of memory.
