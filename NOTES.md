@@ -21,11 +21,12 @@ The rules about accesses hold whether or not an access goes through an alias.
     accepted move, unless it was reserved.
 12. If a saved write-one-to-set key had no alias that could clear it, it has none after an accepted
     move in which it's still a key.
-13. A move between hosts with the same descriptions is never refused. The one exception is an earlier
-    version's snapshot that left out an unlocking alias of a saved key.
+13. A move between hosts with the same descriptions is never refused. The one exception is an
+    earlier version's snapshot that left out an unlocking alias of a saved key.
 
 ## Which versions read which snapshots
-- This version reads every earlier version's snapshots, and judges them by the same rules as its own.
+- This version reads every earlier version's snapshots, and judges them by the same rules as its
+  own.
 - Every version with aliases reads what this one saves. The version before aliases needn't.
 
 ## Other rules
@@ -45,7 +46,8 @@ These are the ones that neither SPEC.md nor README.md gives.
 - A read shows everything as it was before any clearing.
 - A write uses the lowest `size` bytes of its value, and ignores the rest.
 - What a write offers a field, or each of its aliases, is checked together with the other bits that
-  the value had before the write. So each step of a value that's written in pieces has to be allowed.
+  the value had before the write. So each step of a value that's written in pieces has to be
+  allowed.
 - A write is also rejected if ignoring its already-written bytes would leave a forbidden value.
 - A lock takes effect after the write that sets it. A write to a locked write-once field doesn't use
   it up.
@@ -60,8 +62,8 @@ These are the ones that neither SPEC.md nor README.md gives.
 ### The host's calls
 - The host's `set` triggers no event, and neither uses up a write-once field nor opens it again.
 - Two layouts share their ids if they describe the same registers and fields in the same order, with
-  the same names, places and access. Ids don't depend on which fields are aliases, and each bank goes
-  by its own layout.
+  the same names, places and access. Ids don't depend on which fields are aliases, and each bank
+  goes by its own layout.
 - An outcome has no events for any other layout's fields, so `triggered` returns false for them.
 
 ### Moves
@@ -71,5 +73,5 @@ These are the ones that neither SPEC.md nor README.md gives.
 - Reserved fields aren't saved, so one may become an alias on the same terms as a new one.
 - A snapshot is refused if it has used up only some of a write-once field's bits in one byte.
 - A register that the layout doesn't have is one mismatch, and its fields aren't listed.
-- An unlocking alias that wasn't saved with its key is listed once: as `:new_bits` if it would show a
-  one, or else as `:new_unlock`.
+- An unlocking alias that wasn't saved with its key is listed once: as `:new_bits` if it would show
+  a one, or else as `:new_unlock`.

@@ -1,7 +1,8 @@
 # guestregs
 This package gives a virtual machine's control registers their read-only, write-to-clear and locking
 behavior. It's for a hypervisor (the *host*) that has to let a virtual machine (the *guest*) use
-those registers, without letting it change the bits that the host owns or see the ones that it hides.
+those registers, without letting it change the bits that the host owns or see the ones that it
+hides.
 
 You describe each register's fields once, and the package compiles them into a `Layout` of masks.
 Each guest then gets a `Bank`, which holds its values, and you pass that each read or write that you
@@ -137,10 +138,10 @@ It prints:
 
 ## Moving a guest to another host
 A *snapshot* is a bank's saved state. It names and describes each register and field that it holds,
-so it can be checked without the layout that it came from. In a *move*, one host saves a snapshot and
-sends its bytes, and another restores it into a bank of its own. That host may run an earlier or a
-later release of your device, with a different layout. If its layout can't take the whole state, the
-move is refused with a list of *mismatches*, and nothing changes.
+so it can be checked without the layout that it came from. In a *move*, one host saves a snapshot
+and sends its bytes, and another restores it into a bank of its own. That host may run an earlier or
+a later release of your device, with a different layout. If its layout can't take the whole state,
+the move is refused with a list of *mismatches*, and nothing changes.
 
 ```stet
 import bytes
