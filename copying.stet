@@ -276,7 +276,6 @@ proof fn copies_value(
   layout.finds_named(target, path, to, at)
   prove source.has_copy_in(target, state, index, nth)
   unfold source.has_copy_in(target, state, index, nth)
-  unfold held(target, state, to.word, at)
 }
 
 proof fn register_fits(

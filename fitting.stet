@@ -108,7 +108,6 @@ proof fn lacks_nothing(findings: Findings, snapshot: Snapshot, layout: Layout) {
     prove snapshot.can_omit(layout, slot) or snapshot.names(register, slot)
 
     if snapshot.names(register, slot) { sees_named(findings, snapshot, layout, register, at) }
-    goes_by_seen_bits(findings, layout, register.word, at)
     shows_new_bits(findings, layout, register.word, at)
     finds_new_unlock(findings, snapshot, layout, register.word, at)
   }

@@ -99,12 +99,12 @@ pub fn move(source: Bank, edit target: Bank) {
   target.restore(received)
   proof moves_intact(source, saved, target)
 
-  // The same descriptions give each field that was left out the reset value that it had.
   prove every registers: List<Register> {
     if source.layout.is_compiled_from(registers) and target.layout.is_compiled_from(registers) {
       target.is_copy_of(source)
     }
   } by {
+    // The same descriptions give each field that was left out the reset value that it had.
     moves_to_its_like(source, saved, target, registers)
   }
 }

@@ -144,8 +144,10 @@ proof fn shows_no_aliases(bank: Bank, index: Size, bytes: Span) {
   claim bank.layout.alias_bits_in(index, bank.state) & bytes.mask == 0
   claim bank.visible_in(index) & bytes.mask == bank.own_visible(index) & bytes.mask
 
-  // Aliases show only in the word's aliased bits, and these bytes have none of those.
+  // Aliases show only in the word's aliased bits.
   layout.shows_only_aliases(bank.layout, index, bank.state)
+
+  // These bytes have none of those.
   adds_nothing(
     bank.own_visible(index),
     bank.layout.alias_bits_in(index, bank.state),

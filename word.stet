@@ -464,8 +464,10 @@ pub proof fn write_spends_whole_bytes(word: Word, spent: u64, touched: u64, lock
     spends_all_or_none(word.masks, slot.access, slot.span.mask, spent, touched, locked)
     splits_alike(slot.span, after, spent)
 
-    // A field that takes the write gains just the bytes that were touched.
+    // Spending whole bytes can't split one.
     adds_whole_bytes(slot.span, spent, touched)
+
+    // A field that takes the write gains just the bytes that were touched.
     splits_alike(slot.span, after, spent | touched)
   }
 }
